@@ -1,0 +1,14 @@
+# Notes
+
+## Open questions about the spec
+- **What starts a turn?** The spec says when the carousel may turn, but not what sets it off. Left to itself, an empty carousel would spin for ever, and nobody could load it. So the operator asks for each turn, as with a foot pedal, and it happens as soon as the stations allow.
+- **May the operator switch off a station that is still working?** The spec waits only for active stations, so yes, and a turn that was waiting for that station alone happens at once. It's the only way past a dead station. The server can't tell whether that station has moved out of the way, so the operator has to look first.
+- **Does a report outlive its connection?** The spec only covers a station that disconnects before reporting. Here a report stands for the rest of its rotation.
+
+## Rules that must always hold
+1. The carousel never turns while a station that is on has a shirt in front of it and hasn't reported clear for this rotation.
+2. A report counts only for the station that sent it, and only for the rotation that it names while that rotation is the current one. A late, repeated or early report never counts toward another turn.
+3. A turn that was asked for is never held up by a station that is off, faces an empty platen or has reported.
+4. A disconnect never lets the carousel turn, and the operator can always see who is holding it up.
+5. No shirt is lost, doubled or put out of order. A turn moves each one a single step, and adds one to the rotation's number.
+6. A station is told the current rotation and what is in front of it, and is told to work exactly when the carousel would wait for it.
