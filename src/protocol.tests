@@ -1,0 +1,9 @@
+test "a label is 1 to 32 letters, digits, hyphens and underscores" {
+  label = each("a", "7", "Red-XL_2", "x".repeat(32))
+  expect parse_command("LOAD {label}") is :load(shirt) and shirt == label
+}
+
+test "any other label is refused" {
+  label = each("", "-", "-a", "a b", "a=b", "é", "a\u{1b}", "x".repeat(33))
+  expect parse_command("{each("LOAD", "UNLOAD")} {label}") is none
+}
