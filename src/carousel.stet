@@ -4,8 +4,11 @@ import ./refusal { Refusal }
 
 pub const platen_count = 6
 
-// The place where the operator loads and unloads.
+// A platen stands at each place. Place 0 is the dock, where the operator loads and unloads, and
+// each of the others has the station with that number.
 pub const dock = 0
+pub type Station = Int where 1 <= it < platen_count
+pub const stations: [Station; platen_count - 1] = [1, 2, 3, 4, 5]
 
 // A shirt is known by the label that the operator gave it.
 pub type Shirt = Text where is_label(it)

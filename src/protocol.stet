@@ -1,7 +1,18 @@
 // Parses the lines that clients send.
-import ./carousel { Shirt }
+import ./carousel { Shirt, Station }
+
+pub type Role = operator | station(Station)
 
 pub type Command = load(Shirt) | unload(Shirt) | status
+
+// A connection's first line says who it is.
+pub fn parse_role(line: [u8]) -> Role? {
+  match (try line.utf8()).words().list() {
+    ["OPERATOR"] => :operator
+    ["STATION", number] => :station(try parse_station(number))
+    else => none
+  }
+}
 
 pub fn parse_command(line: [u8]) -> Command? {
   match (try line.utf8()).words().list() {
@@ -11,3 +22,5 @@ pub fn parse_command(line: [u8]) -> Command? {
     else => none
   }
 }
+
+fn parse_station(word: Str) -> Station? { Station.of(try word.parse_digits(10)) }

@@ -7,3 +7,10 @@ test "any other label is refused" {
   label = each("", "-", "-a", "a b", "a=b", "é", "a\u{1b}", "x".repeat(33))
   expect parse_command("{each("LOAD", "UNLOAD")} {label}") is none
 }
+
+expect parse_role("STATION 1") == :station(1)
+expect parse_role("STATION 5") == :station(5)
+
+test "the dock isn't a station, and nor is any other number" {
+  expect parse_role("STATION {each("0", "6", "-1", "+1", "", "1 2", "9".repeat(30))}") is none
+}

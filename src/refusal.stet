@@ -1,5 +1,7 @@
 // Why a line was refused. The client is sent `ERR` and the case's name, and nothing changes.
 pub type Refusal =
   | syntax       // The line isn't a command.
+  | taken        // Another connection is that station, or there are too many operators.
+  | not_allowed  // The command belongs to the other role.
   | occupied     // The platen at the dock already has a shirt.
   | not_at_dock  // That shirt isn't at the dock.

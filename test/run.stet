@@ -13,8 +13,8 @@ fn main() {
   if Exec.stream(server, :output)?.next() is none { panic("the server didn't start") }
 
   operator = net.connect("127.0.0.1", port)
-  operator.add("LOAD red\n".bytes)
-  if (operator.next() else []).utf8_lossy() != "OK\n" { panic("the shirt wasn't loaded") }
+  operator.add("OPERATOR\n".bytes)
+  if (operator.next() else []).utf8_lossy() != "OK\n" { panic("the operator couldn't join") }
 
   if exec.stop(server, :term, 10s) is not :exited(0) { panic("the server didn't stop cleanly") }
 }
