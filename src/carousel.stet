@@ -20,20 +20,77 @@ fn is_label(text: Str) -> Bool {
     and text.bytes.all(byte => byte.is_letter() or byte.is_digit() or byte is '-' | '_')
 }
 
+// Rotations are numbered from 1.
+pub type Rotation = Int where it >= 1
+
+// Where a station stands in this rotation. The carousel waits for those that have work.
+pub type Duty =
+  | work   // It has a shirt, and hasn't reported clear.
+  | clear  // It has a shirt, and has reported clear.
+  | skip   // Its platen is empty.
+
 pub type Carousel {
+  pub readonly rotation: Rotation = 1,
   // What is on the platen that stands at each place.
   pub readonly platens: [Shirt?; platen_count] = [none; platen_count],
+  // The last rotation that each station reported clear for. A turn leaves these out of date, so
+  // there's nothing to reset.
+  pub readonly reported: [Rotation?; platen_count] = [none; platen_count],
+  // Whether the operator has finished at the dock, and asked for this rotation to end.
+  pub readonly is_turn_requested: Bool = false,
 }
 
 pub fn Carousel.new() -> Carousel { Carousel {} }
 
+// ## The dock
+
+fn Carousel.check_dock_is_safe(self) {
+  if @is_turn_requested { fail Refusal.turn_requested }
+}
+
 pub fn Carousel.load(edit self, shirt: Shirt) {
+  @check_dock_is_safe()
   if @platens[dock] is not none { fail Refusal.occupied }
   @platens[dock] = shirt
 }
 
 // The operator names the shirt, so that a command that arrives late can't take off the next one.
 pub fn Carousel.unload(edit self, shirt: Shirt) {
+  @check_dock_is_safe()
   if @platens[dock] != shirt { fail Refusal.not_at_dock }
   @platens[dock] = none
+}
+
+// ## The barrier
+
+pub fn Carousel.duty(self, station: Station) -> Duty {
+  if @platens[station] is none { return :skip }
+  if @reported[station] == @rotation { :clear } else { :work }
+}
+
+fn Carousel.check_is_current(self, rotation: Rotation) {
+  if rotation < @rotation { fail Refusal.stale }
+  if rotation > @rotation { fail Refusal.early }
+}
+
+pub fn Carousel.report_clear(edit self, station: Station, rotation: Rotation) {
+  @check_is_current(rotation)
+  @reported[station] = rotation
+}
+
+// This names its rotation as a report does, so that asking twice can't turn the carousel twice.
+pub fn Carousel.request_turn(edit self, rotation: Rotation) {
+  @check_is_current(rotation)
+  @is_turn_requested = true
+}
+
+pub fn Carousel.withdraw_request(edit self) { @is_turn_requested = false }
+
+// Nothing else moves the carousel.
+pub fn Carousel.turn_if_ready(edit self) {
+  if not @is_turn_requested or stations.any(station => @duty(station) is :work) { return }
+  for place in reverse 1..platen_count { @platens.swap(place - 1, place) }
+
+  @rotation += 1
+  @is_turn_requested = false
 }

@@ -21,9 +21,9 @@ test "the dock holds one shirt, which is unloaded by name" with scenarios {
   with_server(() => {
     expect send("op", "UNLOAD red\n") == "ERR not_at_dock\n"
     expect send("op", "LOAD red\nLOAD blue\n") == "OK\nERR occupied\n"
-    expect send("op", "STATUS\r\n").starts_with("DOCK red\n")
+    expect send("op", "STATUS\r\n").starts_with("CAROUSEL 1 dock=red ")
     expect send("op", "UNLOAD blue\nUNLOAD red\n") == "ERR not_at_dock\nOK\n"
-    expect send("op", "STATUS\n").starts_with("DOCK -\n")
+    expect send("op", "STATUS\n").starts_with("CAROUSEL 1 dock=- ")
   })
 }
 
@@ -54,10 +54,12 @@ test "a connection that doesn't say who it is gets closed" with scenarios {
   })
 }
 
-test "a station can't use the operator's commands" with scenarios {
+test "neither role can use the other's commands" with scenarios {
   with_server(() => {
     _ = send("one", "STATION 1\n")
-    expect send("one", "{each("LOAD red", "UNLOAD red")}\n") == "ERR not_allowed\n"
+    expect send("one", "{each("LOAD red", "UNLOAD red", "TURN 1", "HOLD")}\n")
+      == "ERR not_allowed\n"
+    expect send("op", "CLEAR 1\n") == "ERR not_allowed\n"
   })
 }
 
@@ -102,5 +104,102 @@ test "a quiet station stays connected, but not one that stops in the middle of a
     wait(8h)
     expect link_of(1) == "connected" and link_of(2) == "disconnected"
     expect receive("two") == "BYE idle\n"
+  })
+}
+
+// ## The barrier
+
+// The first line of STATUS, without its first word.
+fn summary() -> Text {
+  send("op", "STATUS\n").lines().filter_map(line => line.strip_prefix("CAROUSEL ")).join("\n")
+}
+
+// Runs `scenario` in rotation 3, with blue at station "one" and red at station "two". Neither has
+// reported, and the operator has asked for the turn.
+fn with_two_shirts(scenario: fn()) {
+  with_server(() => {
+    _ = send("one", "STATION 1\n")
+    _ = send("two", "STATION 2\n")
+    _ = send("op", "LOAD red\nTURN 1\nLOAD blue\nTURN 2\n")
+    _ = send("one", "CLEAR 2\n")
+    _ = send("op", "TURN 3\n")
+    expect summary() == "3 dock=- turn=requested waiting=1,2"
+    _ = receive("one")
+    _ = receive("two")
+    scenario()
+  })
+}
+
+test "the carousel turns on the last report, and skips the stations with no shirt" with scenarios {
+  with_two_shirts(() => {
+    _ = send("one", "CLEAR 3\nCLEAR 3\n")
+    expect summary() == "3 dock=- turn=requested waiting=2"
+    _ = send("two", "CLEAR 3\n")
+    _ = receive("op")
+    expect send("op", "STATUS\n") == """
+      CAROUSEL 4 dock=- turn=held waiting=2,3(disconnected)
+      STATION 1 skip - connected
+      STATION 2 work blue connected
+      STATION 3 work red disconnected
+      STATION 4 skip - disconnected
+      STATION 5 skip - disconnected
+      OK
+
+      """
+  })
+}
+
+test "a late or an early report is discarded" with scenarios {
+  with_two_shirts(() => {
+    expect send("two", "CLEAR 2\nCLEAR 4\n") == "ERR stale\nERR early\n"
+    _ = send("one", "CLEAR 3\n")
+    expect summary() == "3 dock=- turn=requested waiting=2"
+
+    expect send("two", "CLEAR 3\nCLEAR 3\n").ends_with("ERR stale\n")
+    expect summary() == "4 dock=- turn=held waiting=2,3(disconnected)"
+  })
+}
+
+test "a station that disconnects holds the carousel until it comes back and reports"
+    with scenarios {
+  with_two_shirts(() => {
+    _ = send("one", "CLEAR 3\n")
+    _ = send("two", "CLEAR 3")  // Without its newline, this could be the start of CLEAR 30.
+    close("one")
+    close("two")
+    wait(1h)
+    expect summary() == "3 dock=- turn=requested waiting=2(disconnected)"
+
+    _ = send("two", "STATION 2\n")
+    expect summary() == "3 dock=- turn=requested waiting=2"
+    _ = send("two", "CLEAR 3\n")
+    expect summary().starts_with("4 ")
+  })
+}
+
+test "the operator holds the carousel before using the dock" with scenarios {
+  with_two_shirts(() => {
+    expect send("op", "LOAD green\nUNLOAD red\n") == "ERR turn_requested\nERR turn_requested\n"
+    _ = send("op", "HOLD\nLOAD green\n")
+    _ = send("one", "CLEAR 3\n")
+    _ = send("two", "CLEAR 3\n")
+    expect summary() == "3 dock=green turn=held waiting=-"
+    _ = send("op", "TURN 3\n")
+    expect summary() == "4 dock=- turn=held waiting=1,2,3(disconnected)"
+  })
+}
+
+test "reports and requests that race, each sent twice, turn the carousel once" with scenarios {
+  with_two_shirts(() => {
+    _ = simulate(
+      only: [],
+      () => tasks.all(
+        () => send("one", "CLEAR 3\nCLEAR 3\n"),
+        () => send("two", "CLEAR 3\nCLEAR 3\n"),
+        () => send("op", "HOLD\nTURN 3\nTURN 3\n"),
+        () => send("other", "OPERATOR\nTURN 3\nTURN 3\n"),
+      ),
+    )
+    expect summary() == "4 dock=- turn=held waiting=2,3(disconnected)"
   })
 }

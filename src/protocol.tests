@@ -14,3 +14,10 @@ expect parse_role("STATION 5") == :station(5)
 test "the dock isn't a station, and nor is any other number" {
   expect parse_role("STATION {each("0", "6", "-1", "+1", "", "1 2", "9".repeat(30))}") is none
 }
+
+expect parse_command("CLEAR 12") == :clear(12)
+
+test "a report or a turn has to name one rotation" {
+  number = each("", "0", "-1", "1.0", "1 1", "18446744073709551617")
+  expect parse_command("{each("CLEAR", "TURN")} {number}") is none
+}

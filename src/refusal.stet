@@ -1,7 +1,10 @@
 // Why a line was refused. The client is sent `ERR` and the case's name, and nothing changes.
 pub type Refusal =
-  | syntax       // The line isn't a command.
-  | taken        // Another connection is that station, or there are too many operators.
-  | not_allowed  // The command belongs to the other role.
-  | occupied     // The platen at the dock already has a shirt.
-  | not_at_dock  // That shirt isn't at the dock.
+  | syntax          // The line isn't a command.
+  | taken           // Another connection is that station, or there are too many operators.
+  | not_allowed     // The command belongs to the other role.
+  | occupied        // The platen at the dock already has a shirt.
+  | not_at_dock     // That shirt isn't at the dock.
+  | turn_requested  // The dock is out of bounds while the carousel may turn.
+  | stale           // That rotation is over.
+  | early           // That rotation hasn't begun.

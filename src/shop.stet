@@ -37,6 +37,11 @@ pub fn Shop.run(edit self, role: Role, command: Command) {
     (_, :status) => {}
     (:operator, :load(shirt)) => @carousel.load(shirt)
     (:operator, :unload(shirt)) => @carousel.unload(shirt)
+    (:operator, :turn(rotation)) => @carousel.request_turn(rotation)
+    (:operator, :hold) => @carousel.withdraw_request()
+    (:station(station), :clear(rotation)) => @carousel.report_clear(station, rotation)
     else => fail Refusal.not_allowed
   }
+
+  @carousel.turn_if_ready()
 }
