@@ -28,11 +28,14 @@ pub type Duty =
   | work   // It has a shirt, and hasn't reported clear.
   | clear  // It has a shirt, and has reported clear.
   | skip   // Its platen is empty.
+  | off    // The operator has switched it off.
 
 pub type Carousel {
   pub readonly rotation: Rotation = 1,
   // What is on the platen that stands at each place.
   pub readonly platens: [Shirt?; platen_count] = [none; platen_count],
+  // By station. They start on, so that the carousel only passes one if the operator says so.
+  pub readonly is_on: [Bool; platen_count] = [true; platen_count],
   // The last rotation that each station reported clear for. A turn leaves these out of date, so
   // there's nothing to reset.
   pub readonly reported: [Rotation?; platen_count] = [none; platen_count],
@@ -64,15 +67,20 @@ pub fn Carousel.unload(edit self, shirt: Shirt) {
 // ## The barrier
 
 pub fn Carousel.duty(self, station: Station) -> Duty {
+  if not @is_on[station] { return :off }
   if @platens[station] is none { return :skip }
   if @reported[station] == @rotation { :clear } else { :work }
 }
+
+pub fn Carousel.switch(edit self, station: Station, is_on: Bool) { @is_on[station] = is_on }
 
 fn Carousel.check_is_current(self, rotation: Rotation) {
   if rotation < @rotation { fail Refusal.stale }
   if rotation > @rotation { fail Refusal.early }
 }
 
+// A station that was switched off in the middle of its work can still report, so that it isn't
+// asked to print the same shirt again if it's switched back on.
 pub fn Carousel.report_clear(edit self, station: Station, rotation: Rotation) {
   @check_is_current(rotation)
   @reported[station] = rotation

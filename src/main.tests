@@ -57,7 +57,7 @@ test "a connection that doesn't say who it is gets closed" with scenarios {
 test "neither role can use the other's commands" with scenarios {
   with_server(() => {
     _ = send("one", "STATION 1\n")
-    expect send("one", "{each("LOAD red", "UNLOAD red", "TURN 1", "HOLD")}\n")
+    expect send("one", "{each("LOAD red", "UNLOAD red", "TURN 1", "HOLD", "ON 1", "OFF 2")}\n")
       == "ERR not_allowed\n"
     expect send("op", "CLEAR 1\n") == "ERR not_allowed\n"
   })
@@ -201,5 +201,39 @@ test "reports and requests that race, each sent twice, turn the carousel once" w
       ),
     )
     expect summary() == "4 dock=- turn=held waiting=2,3(disconnected)"
+  })
+}
+
+// ## Switching stations on and off
+
+test "switching off a dead station lets the carousel go on" with scenarios {
+  with_two_shirts(() => {
+    close("two")
+    _ = send("one", "CLEAR 3\n")
+    _ = send("op", "OFF 2\n")
+    expect summary() == "4 dock=- turn=held waiting=3(disconnected)"
+    expect send("op", "STATUS\n").contains("STATION 2 off blue disconnected\n")
+  })
+}
+
+test "a station that's switched back on is needed at once, unless it has reported" with scenarios {
+  with_two_shirts(() => {
+    _ = send("op", "OFF 2\n")
+    expect summary() == "3 dock=- turn=requested waiting=1"
+    _ = send("op", "ON 2\n")
+    expect summary() == "3 dock=- turn=requested waiting=1,2"
+
+    _ = send("op", "OFF 2\n")
+    _ = send("two", "CLEAR 3\n")
+    _ = send("op", "ON 2\n")
+    expect summary() == "3 dock=- turn=requested waiting=1"
+  })
+}
+
+test "a shirt that passes every station comes back to the dock" with scenarios {
+  with_server(() => {
+    _ = send("op", "OFF 1\nOFF 2\nOFF 3\nOFF 4\nOFF 5\nLOAD red\n")
+    for rotation in 1..=6 { _ = send("op", "TURN {rotation}\n") }
+    expect summary() == "7 dock=red turn=held waiting=-"
   })
 }

@@ -3,7 +3,14 @@ import ./carousel { Rotation, Shirt, Station }
 
 pub type Role = operator | station(Station)
 
-pub type Command = load(Shirt) | unload(Shirt) | turn(Rotation) | hold | clear(Rotation) | status
+pub type Command =
+  | load(Shirt)
+  | unload(Shirt)
+  | turn(Rotation)
+  | hold
+  | switch(station: Station, is_on: Bool)
+  | clear(Rotation)
+  | status
 
 // A connection's first line says who it is.
 pub fn parse_role(line: [u8]) -> Role? {
@@ -20,6 +27,8 @@ pub fn parse_command(line: [u8]) -> Command? {
     ["UNLOAD", shirt] => :unload(try Shirt.of(shirt))
     ["TURN", number] => :turn(try parse_rotation(number))
     ["HOLD"] => :hold
+    ["ON", number] => :switch(try parse_station(number), true)
+    ["OFF", number] => :switch(try parse_station(number), false)
     ["CLEAR", number] => :clear(try parse_rotation(number))
     ["STATUS"] => :status
     else => none

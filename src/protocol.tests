@@ -12,7 +12,9 @@ expect parse_role("STATION 1") == :station(1)
 expect parse_role("STATION 5") == :station(5)
 
 test "the dock isn't a station, and nor is any other number" {
-  expect parse_role("STATION {each("0", "6", "-1", "+1", "", "1 2", "9".repeat(30))}") is none
+  number = each("0", "6", "-1", "+1", "", "1 2", "9".repeat(30))
+  expect parse_role("STATION {number}") is none
+  expect parse_command("{each("ON", "OFF")} {number}") is none
 }
 
 expect parse_command("CLEAR 12") == :clear(12)

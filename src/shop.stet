@@ -39,6 +39,7 @@ pub fn Shop.run(edit self, role: Role, command: Command) {
     (:operator, :unload(shirt)) => @carousel.unload(shirt)
     (:operator, :turn(rotation)) => @carousel.request_turn(rotation)
     (:operator, :hold) => @carousel.withdraw_request()
+    (:operator, :switch(station, is_on)) => @carousel.switch(station, is_on)
     (:station(station), :clear(rotation)) => @carousel.report_clear(station, rotation)
     else => fail Refusal.not_allowed
   }
