@@ -5,7 +5,7 @@ import server/scenarios { checkpoint, close, send_sigterm, wait, write_bytes }
 // Starts the server with an operator on the connection "op".
 fn with_server(scenario: fn()) {
   scenarios.run(main, settings: ["--port", "8090"], () => {
-    expect send("op", "OPERATOR\n").starts_with("OK\n")
+    expect send("op", "OPERATOR\n") == "OK\nROTATION 1 dock=- turn=held waiting=-\n"
     scenario()
   })
 }
@@ -20,9 +20,11 @@ fn receive(connection: Str) -> Text { send(connection, "") }
 test "the dock holds one shirt, which is unloaded by name" with scenarios {
   with_server(() => {
     expect send("op", "UNLOAD red\n") == "ERR not_at_dock\n"
-    expect send("op", "LOAD red\nLOAD blue\n") == "OK\nERR occupied\n"
+    expect send("op", "LOAD red\nLOAD blue\n")
+      == "OK\nROTATION 1 dock=red turn=held waiting=-\nERR occupied\n"
     expect send("op", "STATUS\r\n").starts_with("CAROUSEL 1 dock=red ")
-    expect send("op", "UNLOAD blue\nUNLOAD red\n") == "ERR not_at_dock\nOK\n"
+    expect send("op", "UNLOAD blue\nUNLOAD red\n")
+      == "ERR not_at_dock\nOK\nROTATION 1 dock=- turn=held waiting=-\n"
     expect send("op", "STATUS\n").starts_with("CAROUSEL 1 dock=- ")
   })
 }
@@ -235,5 +237,80 @@ test "a shirt that passes every station comes back to the dock" with scenarios {
     _ = send("op", "OFF 1\nOFF 2\nOFF 3\nOFF 4\nOFF 5\nLOAD red\n")
     for rotation in 1..=6 { _ = send("op", "TURN {rotation}\n") }
     expect summary() == "7 dock=red turn=held waiting=-"
+  })
+}
+
+// ## Notices
+
+test "each station is told what a turn brings it" with scenarios {
+  with_two_shirts(() => {
+    expect send("one", "CLEAR 3\n") == "OK\nROTATION 3 clear blue\n"
+    expect send("one", "CLEAR 3\n") == "OK\n"
+    expect receive("two") == ""
+    expect send("two", "CLEAR 3\n") == "OK\nROTATION 4 work blue\n"
+    expect receive("one") == "ROTATION 4 skip -\n"
+    expect send("three", "STATION 3\n") == "OK\nROTATION 4 work red\n"
+  })
+}
+
+test "a station is told when it's switched, even in the middle of sending a line" with scenarios {
+  with_two_shirts(() => {
+    expect send("two", "CLE") == ""
+    _ = send("op", "OFF 2\n")
+    expect receive("two") == "ROTATION 3 off red\n"
+    _ = send("op", "ON 2\n")
+    expect receive("two") == "ROTATION 3 work red\n"
+    expect send("two", "AR 3\n") == "OK\nROTATION 3 clear red\n"
+  })
+}
+
+test "the operator is told who is holding the carousel up, without asking" with scenarios {
+  with_two_shirts(() => {
+    close("two")
+    expect receive("op") == "ROTATION 3 dock=- turn=requested waiting=1,2(disconnected)\n"
+    _ = send("one", "CLEAR 3\n")
+    expect receive("op") == "ROTATION 3 dock=- turn=requested waiting=2(disconnected)\n"
+    expect send("two", "STATION 2\n") == "OK\nROTATION 3 work red\n"
+    expect receive("op") == "ROTATION 3 dock=- turn=requested waiting=2\n"
+  })
+}
+
+test "a station that comes back after reporting isn't asked to print again" with scenarios {
+  with_two_shirts(() => {
+    _ = send("one", "CLEAR 3\n")
+    close("one")
+    wait(1s)
+    expect send("one", "STATION 1\n") == "OK\nROTATION 3 clear blue\n"
+  })
+}
+
+test "a disconnect that races with the other reports never turns the carousel" with scenarios {
+  with_two_shirts(() => {
+    _ = simulate(
+      only: [],
+      () => tasks.all(
+        () => send("one", "CLEAR 3\n"),
+        () => {
+          _ = send("two", "CLEAR 2\n")
+          close("two")
+        },
+        () => send("three", "STATION 3\nCLEAR 3\n"),
+      ),
+    )
+    wait(1s)
+    expect summary() == "3 dock=- turn=requested waiting=2(disconnected)"
+  })
+}
+
+test "a client that stops reading delays nobody, and then catches up" with scenarios {
+  with_server(() => {
+    _ = send("deaf", "OPERATOR\n")
+    turns = List.filled_by(3000, i => "TURN {i + 1}\n").join("")
+    latest = "ROTATION 3001 dock=- turn=held waiting=-\n"
+    expect send("op", turns).ends_with(latest)
+
+    backlog = receive("deaf")
+    expect backlog.ends_with(latest)
+    expect backlog.lines().size < 3000
   })
 }

@@ -1,15 +1,16 @@
-// Handles one connection: it reads each line, runs it, and sends the reply.
+// Handles one connection: it runs each line, and tells the client when its view changes.
 import net
 import shared_state
 import tasks
 import server/listener
 import ./protocol { Role }
 import ./refusal { Refusal }
-import ./shop { Shared }
+import ./shop { Shared, Shop }
 import ./views
 
 const max_line_size = 256
 const partial_line_timeout = 60s
+const shop_changed = tasks.Notify.new()
 
 pub const options: listener.Options = listener.Options {
   shutdown_timeout: 4s,
@@ -17,16 +18,26 @@ pub const options: listener.Options = listener.Options {
   limits: tasks.Limits { cpu: :per_slice(10s), memory: 1 << 20 },
 }
 
+// Changes the shop, and has every connection look at it again.
+fn change<R: Owned, E>(edit_shop: pure fn(edit Shop) -> R fails E) -> R fails E {
+  shared_state.change(Shared, (shop, tx) => {
+    tx.wake_all(shop_changed)
+    edit_shop(edit shop)
+  })
+}
+
+fn notice(role: Role) -> Text { shared_state.read(Shared, shop => views.notice(shop, role)) }
+
 // However a connection ends, even in a panic, its Member is dropped, and that frees its role.
 unique type Member { role: Role } cleanup leave(role)
 
 fn join(line: [u8]) -> Member {
   role = protocol.parse_role(line) else fail Refusal.syntax
-  shared_state.change(Shared, (shop, _) => shop.join(role))
+  change(shop => shop.join(role))
   Member { role }
 }
 
-fn leave(role: Role) { shared_state.change(Shared, (shop, _) => shop.leave(role)) }
+fn leave(role: Role) { change(shop => shop.leave(role)) }
 
 pub fn handle_connection(edit connection: listener.Connection) {
   connection.mark_idle()  // A shutdown doesn't wait for a connection that is between requests.
@@ -39,10 +50,22 @@ pub fn handle_connection(edit connection: listener.Connection) {
   // A station may go for hours without work. TCP keepalive drops one that has died.
   connection.idle_timeout = forever
   connection.read_timeout = partial_line_timeout
+  serve(edit connection, member.role)
+}
+
+// A notice describes the present, so a client that reads slowly skips ahead and needs no queue. A
+// station can't miss its work that way, because the carousel waits for it.
+fn serve(edit connection: listener.Connection, role: Role) {
+  var told = ""
   loop {
+    latest = notice(role)
+    if latest != told { connection.send(latest) }
+    told = latest
+
     connection.mark_idle()
-    line = connection.read_line(max_line_size)
-    connection.send(run_line(member.role, line) catch reason { error_line(reason) })
+    line =
+      connection.read_line_or(max_line_size, shop_changed, () => notice(role) != told) else continue
+    connection.send(run_line(role, line) catch reason { error_line(reason) })
   }
 }
 
@@ -51,7 +74,7 @@ fn error_line(reason: Refusal) -> Text { "ERR {reason.name}\n" }
 // Returns the reply.
 fn run_line(role: Role, line: [u8]) -> Text {
   command = protocol.parse_command(line) else fail Refusal.syntax
-  shared_state.change(Shared, (shop, _) => {
+  change(shop => {
     shop.run(role, command)
     if command is :status { "{views.status(shop)}OK\n" } else { "OK\n" }
   })

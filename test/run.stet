@@ -3,6 +3,12 @@
 import exec
 import net
 import settings
+import server/listener
+
+fn expect_line(edit client: listener.Connection, expected: Str) {
+  line = client.read_line(256).utf8_lossy()
+  if line != expected { panic("expected {expected}, but got {line}") }
+}
 
 fn main() {
   program = Env.get("PROGRAM") else panic("PROGRAM isn't set")
@@ -12,9 +18,11 @@ fn main() {
     else panic("the server didn't start")
   if Exec.stream(server, :output)?.next() is none { panic("the server didn't start") }
 
-  operator = net.connect("127.0.0.1", port)
-  operator.add("OPERATOR\n".bytes)
-  if (operator.next() else []).utf8_lossy() != "OK\n" { panic("the operator couldn't join") }
+  socket = net.connect("127.0.0.1", port)
+  var operator = listener.wrap_outgoing(socket.id(), 30s)
+  operator.send("OPERATOR\n")
+  expect_line(edit operator, "OK")
+  expect_line(edit operator, "ROTATION 1 dock=- turn=held waiting=-")
 
   if exec.stop(server, :term, 10s) is not :exited(0) { panic("the server didn't stop cleanly") }
 }
