@@ -1,5 +1,7 @@
 // The carousel and its rules. It knows nothing of connections, and other modules can't write its
 // fields.
+must only panic explicitly
+
 import ./refusal { Refusal }
 
 pub const platen_count = 6
@@ -42,6 +44,34 @@ pub type Carousel {
   // Whether the operator has finished at the dock, and asked for this rotation to end.
   pub readonly is_turn_requested: Bool = false,
 }
+  // No report is ever in hand for a rotation that hasn't begun.
+  claim every station: Station {
+    if @reported[station] is some(rotation) { rotation <= @rotation }
+  }
+  claim every method except [report_clear] { @reported == old @reported }
+  claim every method except [turn_if_ready] {
+    @rotation == old @rotation
+      and every station: Station { @platens[station] == old @platens[station] }
+  }
+
+// The spec's words for an active station with a shirt in front of it.
+pub spec fn Carousel.needs(self, station: Station) -> Bool {
+  @is_on[station] and @platens[station] is not none
+}
+
+pub spec fn Carousel.waits_for(self, station: Station) -> Bool {
+  @needs(station) and @reported[station] != @rotation
+}
+
+pub spec fn Carousel.is_ready(self) -> Bool {
+  @is_turn_requested and every station: Station { not @waits_for(station) }
+}
+
+pub spec fn is_one_step_on(before: Carousel, after: Carousel) -> Bool {
+  after.rotation == before.rotation + 1 and every place in 0..platen_count {
+    after.platens[(place + 1) % platen_count] == before.platens[place]
+  }
+}
 
 pub fn Carousel.new() -> Carousel { Carousel {} }
 
@@ -52,6 +82,9 @@ fn Carousel.check_dock_is_safe(self) {
 }
 
 pub fn Carousel.load(edit self, shirt: Shirt) {
+  claim succeeds == (not old @is_turn_requested and old @platens[dock] is none)
+  claim if succeeds { @platens[dock] == shirt } else { self == old self }
+
   @check_dock_is_safe()
   if @platens[dock] is not none { fail Refusal.occupied }
   @platens[dock] = shirt
@@ -59,6 +92,9 @@ pub fn Carousel.load(edit self, shirt: Shirt) {
 
 // The operator names the shirt, so that a command that arrives late can't take off the next one.
 pub fn Carousel.unload(edit self, shirt: Shirt) {
+  claim succeeds == (not old @is_turn_requested and old @platens[dock] == shirt)
+  claim if succeeds { @platens[dock] is none } else { self == old self }
+
   @check_dock_is_safe()
   if @platens[dock] != shirt { fail Refusal.not_at_dock }
   @platens[dock] = none
@@ -67,6 +103,8 @@ pub fn Carousel.unload(edit self, shirt: Shirt) {
 // ## The barrier
 
 pub fn Carousel.duty(self, station: Station) -> Duty {
+  claim (result is :work) == @waits_for(station)
+
   if not @is_on[station] { return :off }
   if @platens[station] is none { return :skip }
   if @reported[station] == @rotation { :clear } else { :work }
@@ -82,6 +120,12 @@ fn Carousel.check_is_current(self, rotation: Rotation) {
 // A station that was switched off in the middle of its work can still report, so that it isn't
 // asked to print the same shirt again if it's switched back on.
 pub fn Carousel.report_clear(edit self, station: Station, rotation: Rotation) {
+  claim succeeds == (rotation == old @rotation)
+  claim if succeeds { not @waits_for(station) } else { self == old self }
+  claim every other: Station {
+    if other != station { @reported[other] == old @reported[other] }
+  }
+
   @check_is_current(rotation)
   @reported[station] = rotation
 }
@@ -96,9 +140,18 @@ pub fn Carousel.withdraw_request(edit self) { @is_turn_requested = false }
 
 // Nothing else moves the carousel.
 pub fn Carousel.turn_if_ready(edit self) {
+  claim if (old self).is_ready() { is_one_step_on(old self, self) } else { self == old self }
+
+  // No station is let off a shirt by something that it said before that shirt arrived.
+  claim if @rotation != old @rotation {
+    every station: Station {
+      if @needs(station) { @waits_for(station) }
+    }
+  }
+
   if not @is_turn_requested or stations.any(station => @duty(station) is :work) { return }
   for place in reverse 1..platen_count { @platens.swap(place - 1, place) }
 
-  @rotation += 1
+  @rotation = @rotation.checked_add(1) else panic("no shop makes 2^63 turns")
   @is_turn_requested = false
 }

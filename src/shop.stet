@@ -1,6 +1,6 @@
 // The state that all connections share, and what each command does to it.
 import shared_state { SharedState }
-import ./carousel { Carousel, platen_count }
+import ./carousel { Carousel, Rotation, Station, is_one_step_on, platen_count }
 import ./protocol { Command, Role }
 import ./refusal { Refusal }
 
@@ -14,6 +14,10 @@ pub type Shop {
   pub readonly is_connected: [Bool; platen_count] = [false; platen_count],  // by station
   operator_count: Int = 0,
 }
+  // A turn that was asked for is never left waiting for nobody.
+  claim not @carousel.is_ready()
+  // Connecting and disconnecting do nothing to the carousel.
+  claim every method except [run] { @carousel == old @carousel }
 
 pub fn new() -> SharedState<Shop> { shared_state.new(Shop {}) }
 
@@ -32,7 +36,64 @@ pub fn Shop.leave(edit self, role: Role) {
   }
 }
 
+spec fn has_turned(before: Carousel, after: Carousel) -> Bool { after.rotation != before.rotation }
+
+spec fn is_report(role: Role, command: Command, station: Station, rotation: Rotation) -> Bool {
+  role == :station(station) and command == :clear(rotation)
+}
+
 pub fn Shop.run(edit self, role: Role, command: Command) {
+  spec before = old @carousel
+
+  // **The barrier.** A turn never takes a shirt from a station that's on, unless that station has
+  // reported clear for this rotation, either earlier or in this very command.
+  claim if has_turned(before, @carousel) {
+    every station: Station {
+      if @carousel.is_on[station] and before.platens[station] is not none {
+        before.reported[station] == before.rotation
+          or is_report(role, command, station, before.rotation)
+      }
+    }
+  }
+
+  // **Reports.** One is recorded exactly when that station sends it for the current rotation.
+  claim every station: Station {
+    @carousel.reported[station]
+      == if is_report(role, command, station, before.rotation) {
+        before.rotation
+      } else {
+        before.reported[station]
+      }
+  }
+
+  // Only the operator's command for a station switches it.
+  claim every station: Station {
+    if role is :operator and command is :switch(named, is_on) and named == station {
+      @carousel.is_on[station] == is_on
+    } else {
+      @carousel.is_on[station] == before.is_on[station]
+    }
+  }
+
+  // **Requests.** Each turn uses up the operator's request for that rotation, which otherwise
+  // stands until it's withdrawn.
+  spec is_asking = role is :operator and command == :turn(before.rotation)
+  spec is_withdrawing = role is :operator and command is :hold
+  spec is_wanted = is_asking or (before.is_turn_requested and not is_withdrawing)
+  claim if has_turned(before, @carousel) { is_wanted }
+  claim @carousel.is_turn_requested == (is_wanted and not has_turned(before, @carousel))
+
+  // **Shirts.** They move a step with each turn, and otherwise only come and go at the dock.
+  claim if has_turned(before, @carousel) { is_one_step_on(before, @carousel) }
+  claim if not has_turned(before, @carousel) and @carousel.platens != before.platens {
+    role is :operator
+      and command is :load(_) | :unload(_)
+      and every station: Station { @carousel.platens[station] == before.platens[station] }
+  }
+
+  // A refused command changes nothing.
+  claim if fails { self == old self }
+
   match (role, command) {
     (_, :status) => {}
     (:operator, :load(shirt)) => @carousel.load(shirt)
