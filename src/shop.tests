@@ -1,0 +1,168 @@
+// Compares the shop, from each line that comes in to the text that goes out, with a plain model.
+// The model numbers its platens and leaves the shirts on them, and forgets all reports at each
+// turn.
+import ./views
+
+type Number = Int where 1 <= it <= 5
+type Color = red | blue
+
+// Which rotation a line names.
+type When = now | previous | next
+
+type Step =
+  | load(Color)
+  | unload(Color)
+  | turn(When)
+  | hold
+  | switch(Number, Bool)
+  | clear(Number, When)
+  | plug(Number)  // The station connects, or disconnects if it's connected.
+  | finish  // Every station reports and the operator asks, so that runs reach later rotations.
+
+type Model {
+  turns: Int = 0,
+  shirts: Map<Int, Text> = Map(),  // by platen
+  off: Set<Int> = Set(),
+  cleared: Set<Int> = Set(),
+  connected: Set<Int> = Set(),
+  is_requested: Bool = false,
+}
+
+fn Model.platen_at(self, place: Int) -> Int { (place - @turns).floor_mod(6) }
+
+fn Model.shirt_at(self, place: Int) -> Text { @shirts.get(@platen_at(place)) else "-" }
+
+fn Model.duty(self, station: Int) -> Text {
+  if @off.has(station) { return "off" }
+  if @shirt_at(station) == "-" { return "skip" }
+  if @cleared.has(station) { "clear" } else { "work" }
+}
+
+fn Model.waiting(self) -> Text {
+  var names = List<Text>()
+  for station in 1..=5 {
+    note = if @connected.has(station) { "" } else { "(disconnected)" }
+    if @duty(station) == "work" { names.push("{station}{note}") }
+  }
+
+  if names.is_empty() { "-" } else { names.join(",") }
+}
+
+fn Model.number(self, when: When) -> Int {
+  match when {
+    :previous => @turns
+    :now => @turns + 1
+    :next => @turns + 2
+  }
+}
+
+fn Model.answer(self, when: When) -> Text {
+  match when {
+    :previous => if @turns == 0 { "syntax" } else { "stale" }
+    :now => "OK"
+    :next => "early"
+  }
+}
+
+fn send(edit shop: Shop, role: Role, line: Str) -> Text {
+  command = protocol.parse_command(line) else return "syntax"
+  shop.run(role, command) catch reason { return reason.name }
+  "OK"
+}
+
+fn take_step(edit shop: Shop, edit model: Model, step: Step) {
+  match step {
+    :load(color) => {
+      is_free = model.shirt_at(0) == "-"
+      answer = if model.is_requested {
+        "turn_requested"
+      } else if is_free {
+        "OK"
+      } else {
+        "occupied"
+      }
+
+      expect send(edit shop, :operator, "LOAD {color.name}") == answer
+      if answer == "OK" { model.shirts[model.platen_at(0)] = color.name }
+    }
+    :unload(color) => {
+      is_there = model.shirt_at(0) == color.name
+      answer = if model.is_requested {
+        "turn_requested"
+      } else if is_there {
+        "OK"
+      } else {
+        "not_at_dock"
+      }
+
+      expect send(edit shop, :operator, "UNLOAD {color.name}") == answer
+      if answer == "OK" { _ = model.shirts.swap_remove(model.platen_at(0)) }
+    }
+    :turn(when) => {
+      expect send(edit shop, :operator, "TURN {model.number(when)}") == model.answer(when)
+      if when is :now { model.is_requested = true }
+    }
+    :hold => {
+      expect send(edit shop, :operator, "HOLD") == "OK"
+      model.is_requested = false
+    }
+    :switch(station, is_on) => {
+      expect send(edit shop, :operator, "{if is_on { "ON" } else { "OFF" }} {station}") == "OK"
+      if is_on { model.off.swap_remove(station) } else { model.off.add(station) }
+    }
+    :clear(station, when) => {
+      expect send(edit shop, :station(station), "CLEAR {model.number(when)}") == model.answer(when)
+      if when is :now { model.cleared.add(station) }
+    }
+    :plug(station) => if model.connected.add(station) {
+      shop.join(:station(station))
+    } else {
+      model.connected.swap_remove(station)
+      shop.leave(:station(station))
+    }
+    :finish => {
+      for station in 1..=5 { take_step(edit shop, edit model, :clear(station, :now)) }
+      take_step(edit shop, edit model, :turn(:now))
+    }
+  }
+
+  if model.is_requested and model.waiting() == "-" {
+    model.turns += 1
+    model.cleared = Set()
+    model.is_requested = false
+  }
+
+  expect_same_views(shop, model)
+}
+
+fn expect_same_views(shop: Shop, model: Model) {
+  rotation = model.number(:now)
+  turn = if model.is_requested { "requested" } else { "held" }
+  summary = "{rotation} dock={model.shirt_at(0)} turn={turn} waiting={model.waiting()}"
+  expect views.notice(shop, :operator) == "ROTATION {summary}\n"
+
+  var status = "CAROUSEL {summary}\n"
+  for station in 1..=5 {
+    job = "{model.duty(station)} {model.shirt_at(station)}"
+    link = if model.connected.has(station) { "connected" } else { "disconnected" }
+    expect views.notice(shop, :station(station)) == "ROTATION {rotation} {job}\n"
+    status.add("STATION {station} {job} {link}\n")
+  }
+
+  expect views.status(shop) == status
+}
+
+test "the shop agrees with the model" (steps: List<Step>) {
+  var shop = Shop {}, model = Model {}
+  for step in steps { take_step(edit shop, edit model, step) }
+}
+
+test "it also agrees when it starts with a shirt on every platen" (steps: List<Step>) {
+  var shop = Shop {}, model = Model {}
+  for color in [Color.red, :red, :blue, :red, :blue, :blue] {
+    take_step(edit shop, edit model, :load(color))
+    take_step(edit shop, edit model, :finish)
+  }
+
+  for step in steps { take_step(edit shop, edit model, step) }
+}
