@@ -12,3 +12,14 @@
 4. A disconnect never lets the carousel turn, and the operator can always see who is holding it up.
 5. No shirt is lost, doubled or put out of order. A turn moves each one a single step, and adds one to the rotation's number.
 6. A station is told the current rotation and what is in front of it, and is told to work exactly when the carousel would wait for it.
+
+## Other rules
+- A shirt that isn't unloaded goes round again, and each station works on it again. Two shirts may have the same label.
+- A repeated `CLEAR` or `TURN` for the current rotation gets `OK`, and changes nothing.
+- A station that is off or faces an empty platen may still report. If it's switched on later in that rotation, its report stands.
+- A station that is switched on with a shirt in front of it is needed at once, even if a turn is already pending.
+- Operators share one request to turn. Any of them can withdraw it, and it stands if the one who made it disconnects.
+- A notice describes the present. A client that falls behind may miss some, but always gets the latest.
+- A client that has joined may stay silent for ever. It's dropped if it stops for 60 s in the middle of a line, or reads nothing for 60 s once its connection has backed up. One that hasn't joined is dropped after 60 s of silence.
+- A line that a disconnect cuts short is discarded.
+- Rotation numbers start again when the server does, so a station that reconnects has to wait for its notice before it reports.
