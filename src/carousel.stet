@@ -104,6 +104,9 @@ pub fn Carousel.unload(edit self, shirt: Shirt) {
 
 pub fn Carousel.duty(self, station: Station) -> Duty {
   claim (result is :work) == @waits_for(station)
+  claim (result is :clear) == (@needs(station) and @reported[station] == @rotation)
+  claim (result is :skip) == (@is_on[station] and @platens[station] is none)
+  claim (result is :off) == not @is_on[station]
 
   if not @is_on[station] { return :off }
   if @platens[station] is none { return :skip }
