@@ -1,6 +1,6 @@
 // The state that all connections share, and what each command does to it.
 import shared_state { SharedState }
-import ./carousel { Carousel, Rotation, Station, is_one_step_on, platen_count }
+import ./carousel { Carousel, Rotation, Shirt, Station, dock, is_one_step_on, platen_count }
 import ./protocol { Command, Role }
 import ./refusal { Refusal }
 
@@ -40,6 +40,26 @@ spec fn has_turned(before: Carousel, after: Carousel) -> Bool { after.rotation !
 
 spec fn is_report(role: Role, command: Command, station: Station, rotation: Rotation) -> Bool {
   role == :station(station) and command == :clear(rotation)
+}
+
+// Why README.md says that a command is refused, or none if it has to be accepted.
+spec fn refusal_for(carousel: Carousel, role: Role, command: Command) -> Refusal? {
+  match command {
+    :status => none
+    :clear(_) if role is :operator => :not_allowed
+    :load(_) | :unload(_) | :turn(_) | :hold | :switch(_, _) if role is :station(_) => :not_allowed
+    :load(_) | :unload(_) if carousel.is_turn_requested => :turn_requested
+    :load(_) if carousel.platens[dock] is not none => :occupied
+    :unload(shirt) if carousel.platens[dock] != shirt => :not_at_dock
+    :clear(rotation) | :turn(rotation) if rotation < carousel.rotation => :stale
+    :clear(rotation) | :turn(rotation) if rotation > carousel.rotation => :early
+    else => none
+  }
+}
+
+// How many shirts on the carousel have this label.
+spec fn stock(carousel: Carousel, shirt: Shirt) -> Int {
+  carousel.platens.count(platen => platen == shirt)
 }
 
 pub fn Shop.run(edit self, role: Role, command: Command) {
@@ -91,7 +111,28 @@ pub fn Shop.run(edit self, role: Role, command: Command) {
       and every station: Station { @carousel.platens[station] == before.platens[station] }
   }
 
-  // A refused command changes nothing.
+  // **The dock.** An accepted LOAD fills the empty platen there, and an accepted UNLOAD takes off
+  // the shirt that it names. The carousel doesn't move under the operator's hands.
+  claim if succeeds and command is :load(shirt) {
+    before.platens[dock] is none and @carousel.platens[dock] == shirt
+  }
+
+  claim if succeeds and command is :unload(shirt) {
+    before.platens[dock] == shirt and @carousel.platens[dock] is none
+  }
+
+  claim if command is :load(_) | :unload(_) { not has_turned(before, @carousel) }
+
+  // No shirt is lost or doubled: an operator who counts each OK knows what's on the carousel.
+  claim if succeeds {
+    every shirt: Shirt {
+      stock(@carousel, shirt)
+        == stock(before, shirt) + Int(command == :load(shirt)) - Int(command == :unload(shirt))
+    }
+  }
+
+  // **Refusals.** A command is refused only for its documented reason, and then changes nothing.
+  claim if refusal_for(before, role, command) is some(reason) { fails reason } else { succeeds }
   claim if fails { self == old self }
 
   match (role, command) {
