@@ -18,10 +18,36 @@ pub type Shop {
   claim not @carousel.is_ready()
   // Connecting and disconnecting do nothing to the carousel.
   claim every method except [run] { @carousel == old @carousel }
+  // No command connects or disconnects anyone.
+  claim every method except [join, leave] {
+    every role: Role { @connections(role) == (old self).connections(role) }
+  }
 
-pub fn new() -> SharedState<Shop> { shared_state.new(Shop {}) }
+// How many connections have this role.
+spec fn Shop.connections(self, role: Role) -> Int {
+  match role {
+    :operator => @operator_count
+    :station(station) => Int(@is_connected[station])
+  }
+}
+
+fn Shop.new() -> Shop {
+  claim every role: Role { result.connections(role) == 0 }
+
+  Shop {}
+}
+
+pub fn new() -> SharedState<Shop> { shared_state.new(Shop.new()) }
 
 pub fn Shop.join(edit self, role: Role) {
+  // Each station has one place and the operators have 100. Nobody is refused a free one.
+  spec places = if role is :operator { 100 } else { 1 }
+  claim if (old self).connections(role) < places { succeeds } else { fails :taken }
+
+  claim every other: Role {
+    @connections(other) == (old self).connections(other) + Int(succeeds and other == role)
+  }
+
   match role {
     :operator if @operator_count < max_operators => @operator_count += 1
     :station(station) if not @is_connected[station] => @is_connected[station] = true
@@ -30,6 +56,13 @@ pub fn Shop.join(edit self, role: Role) {
 }
 
 pub fn Shop.leave(edit self, role: Role) {
+  // A client that had joined frees its own place, and nobody else's.
+  claim if (old self).connections(role) > 0 {
+    every other: Role {
+      @connections(other) == (old self).connections(other) - Int(other == role)
+    }
+  }
+
   match role {
     :operator => @operator_count -= 1
     :station(station) => @is_connected[station] = false
