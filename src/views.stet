@@ -3,6 +3,55 @@ import ./carousel { Carousel, Shirt, Station, dock, stations }
 import ./protocol { Role }
 import ./shop { Shop }
 
+// ## What README.md says that clients are told
+// These are for the claims. They share no helper with the code below, and don't use `duty`.
+
+spec fn shirt_word(platen: Shirt?) -> [u8] {
+  if platen is some(shirt) { shirt } else { "-" }
+}
+
+spec fn duty_word(carousel: Carousel, station: Station) -> [u8] {
+  if carousel.waits_for(station) { return "work" }
+  if carousel.needs(station) { return "clear" }
+  if carousel.is_on[station] { "skip" } else { "off" }
+}
+
+spec fn job_words(carousel: Carousel, station: Station) -> [u8] {
+  duty_word(carousel, station) + " " + shirt_word(carousel.platens[station])
+}
+
+spec fn holder_word(shop: Shop, station: Station) -> [u8] {
+  signed_decimal(station) + if shop.is_connected[station] { "" } else { "(disconnected)" }
+}
+
+spec fn waiting_word(shop: Shop) -> [u8] {
+  if every station: Station { not shop.carousel.waits_for(station) } { return "-" }
+  holders = stations.filter(station => shop.carousel.waits_for(station))
+  holders.map(station => holder_word(shop, station)).join(",")
+}
+
+spec fn summary_words(shop: Shop) -> [u8] {
+  signed_decimal(shop.carousel.rotation)
+    + " dock="
+    + shirt_word(shop.carousel.platens[dock])
+    + (if shop.carousel.is_turn_requested { " turn=requested" } else { " turn=held" })
+    + " waiting="
+    + waiting_word(shop)
+}
+
+spec fn station_line(shop: Shop, station: Station) -> [u8] {
+  link = if shop.is_connected[station] { " connected\n" } else { " disconnected\n" }
+  "STATION {station} " + job_words(shop.carousel, station) + link
+}
+
+// No label can pass for an empty platen, or forge another word, field or line.
+pub proof fn label_is_unmistakable(shirt: Shirt) {
+  claim shirt != "" and shirt != "-"
+  claim every byte in shirt.bytes { ' ' < byte <= '~' and byte != '=' }
+}
+
+// ## The code
+
 fn label(platen: Shirt?) -> Text {
   if platen is some(shirt) { shirt } else { "-" }
 }
@@ -13,6 +62,8 @@ fn holder(shop: Shop, station: Station) -> Text {
 
 // Who the carousel would wait for, as in "2,4(disconnected)".
 fn waiting_for(shop: Shop) -> Text {
+  claim result == waiting_word(shop)
+
   busy = stations.filter(station => shop.carousel.duty(station) is :work)
   if busy.is_empty() { "-" } else { busy.map(station => holder(shop, station)).join(",") }
 }
@@ -31,6 +82,11 @@ fn job(carousel: Carousel, station: Station) -> Text {
 
 // The line that a client is sent when it joins, and again whenever it changes.
 pub fn notice(shop: Shop, role: Role) -> Text {
+  claim if role is :operator { result == "ROTATION " + summary_words(shop) + "\n" }
+  claim if role is :station(station) {
+    result == "ROTATION {shop.carousel.rotation} " + job_words(shop.carousel, station) + "\n"
+  }
+
   match role {
     :operator => "ROTATION {summary(shop)}\n"
     :station(station) => "ROTATION {shop.carousel.rotation} {job(shop.carousel, station)}\n"
@@ -39,8 +95,13 @@ pub fn notice(shop: Shop, role: Role) -> Text {
 
 // The lines that come before the `OK` in the reply to STATUS.
 pub fn status(shop: Shop) -> Text {
+  spec first_line = "CAROUSEL " + summary_words(shop) + "\n"
+  claim result == first_line + stations.flat_map(station => station_line(shop, station))
+
   var text = "CAROUSEL {summary(shop)}\n"
-  for station in stations {
+  for at, station in stations {
+    invariant text == first_line + stations[..at].flat_map(done => station_line(shop, done))
+
     link = if shop.is_connected[station] { "connected" } else { "disconnected" }
     text.add("STATION {station} {job(shop.carousel, station)} {link}\n")
   }
