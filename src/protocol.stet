@@ -12,8 +12,36 @@ pub type Command =
   | clear(Rotation)
   | status
 
+// The words are this keyword, and then this number in decimal digits.
+spec fn says(words: [[u8]], keyword: [u8], number: Int) -> Bool {
+  words.size == 2 and words[0] == keyword and words[1].parse_digits(10) == number
+}
+
+spec fn spells_role(words: [[u8]], role: Role) -> Bool {
+  match role {
+    :operator => words == ["OPERATOR"]
+    :station(station) => says(words, "STATION", station)
+  }
+}
+
+spec fn spells_command(words: [[u8]], command: Command) -> Bool {
+  match command {
+    :load(shirt) => words == ["LOAD", shirt]
+    :unload(shirt) => words == ["UNLOAD", shirt]
+    :turn(rotation) => says(words, "TURN", rotation)
+    :hold => words == ["HOLD"]
+    :switch(station, is_on) => says(words, if is_on { "ON" } else { "OFF" }, station)
+    :clear(rotation) => says(words, "CLEAR", rotation)
+    :status => words == ["STATUS"]
+  }
+}
+
 // A connection's first line says who it is.
 pub fn parse_role(line: [u8]) -> Role? {
+  claim every role: Role {
+    (result == role) == (is_utf8(line) and spells_role(line.word_list(), role))
+  }
+
   match (try line.utf8()).words().list() {
     ["OPERATOR"] => :operator
     ["STATION", number] => :station(try parse_station(number))
@@ -22,6 +50,10 @@ pub fn parse_role(line: [u8]) -> Role? {
 }
 
 pub fn parse_command(line: [u8]) -> Command? {
+  claim every command: Command {
+    (result == command) == (is_utf8(line) and spells_command(line.word_list(), command))
+  }
+
   match (try line.utf8()).words().list() {
     ["LOAD", shirt] => :load(try Shirt.of(shirt))
     ["UNLOAD", shirt] => :unload(try Shirt.of(shirt))
