@@ -6,8 +6,14 @@ import cli
 import net
 import tasks
 import server/listener
-import ./shop { Shared }
+import ./shop { Shared, Shop }
 import ./talk
+
+// The shop only changes through these functions, so nothing gets round their claims.
+claim never uses Shop.join except [talk.join]
+claim never uses Shop.leave except [talk.leave]
+claim never uses Shop.run except [talk.run_line]
+claim never uses talk.change except [talk.handle_connection]
 
 data Options is cli.Cli {
   port: net.Port,  // where to listen, on this machine

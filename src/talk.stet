@@ -32,14 +32,39 @@ fn notice(role: Role) -> Text { shared_state.read(Shared, shop => views.notice(s
 unique type Member { role: Role } cleanup leave(role)
 
 fn join(line: [u8]) -> Member {
+  claim before Shop.join(_, role) { protocol.parse_role(line) == role }
+  claim if protocol.parse_role(line) is not none { Shop.join called } else { fails :syntax }
+  claim if succeeds { Shop.join(role: result.role) returned _ }
+  claim succeeds == (change returned _)
+
   role = protocol.parse_role(line) else fail Refusal.syntax
   change(shop => shop.join(role))
   Member { role }
 }
 
-fn leave(role: Role) { change(shop => shop.leave(role)) }
+fn leave(role: Role) {
+  claim before Shop.leave(_, freed) { freed == role }
+  claim Shop.leave called
+
+  change(shop => shop.leave(role))
+}
 
 pub fn handle_connection(edit connection: listener.Connection) {
+  // A connection acts, and is sent notices, only in the role that it joined.
+  claim before Shop.run(_, role, _) {
+    any join(_) returned member { member.role == role }
+  }
+
+  claim before views.notice(_, role) {
+    any join(_) returned member { member.role == role }
+  }
+
+  // It frees that role once, as it ends. One that was refused frees nobody's.
+  claim after join(_) returned member { leave(role: member.role) called }
+  claim if succeeds { leave.calls.size == Int(join returned _) }
+  claim if fails { leave.calls.size == Int(join returned _) }
+  claim before Shop.run(_, _, _) { leave never called }
+
   connection.mark_idle()  // A shutdown doesn't wait for a connection that is between requests.
   first_line = connection.read_line(max_line_size)
 
@@ -73,6 +98,11 @@ fn error_line(reason: Refusal) -> Text { "ERR {reason.name}\n" }
 
 // Returns the reply.
 fn run_line(role: Role, line: [u8]) -> Text {
+  claim before Shop.run(_, _, command) { protocol.parse_command(line) == command }
+  claim if protocol.parse_command(line) is not none { Shop.run called } else { fails :syntax }
+  claim if succeeds { Shop.run returned _ }
+  claim succeeds == (change returned _)
+
   command = protocol.parse_command(line) else fail Refusal.syntax
   change(shop => {
     shop.run(role, command)
