@@ -2,6 +2,8 @@
 //
 // Simulates a screen-printing carousel for its stations and its operator. README.md has the
 // protocol.
+must only panic explicitly
+
 import cli
 import net
 import tasks
