@@ -314,3 +314,75 @@ test "a client that stops reading delays nobody, and then catches up" with scena
     expect backlog.lines().size < 3000
   })
 }
+
+// ## Dropping connections
+
+// Returns what's left to read on a connection that the server has to have closed.
+fn last_words(connection: Str, text: Str = "") -> Text {
+  reply = write_bytes(connection, text, 1s)
+  expect reply.is_closed()
+  reply.bytes().utf8_lossy()
+}
+
+test "a connection that never joins is dropped after 60 s, and takes no number" with scenarios {
+  with_server(() => {
+    expect send("stranger", each("", "STATION 1")) == ""
+    wait(57s)
+    expect link_of(1) == "disconnected"
+    expect receive("stranger") == ""
+
+    wait(2s)
+    expect last_words("stranger") == "BYE idle\n"
+    expect send("one", "STATION 1\n") == "OK\nROTATION 1 skip -\n"
+  })
+}
+
+// For a scenario of with_two_shirts in which the server has just dropped station 2. The operator is
+// told, the carousel still waits for it, and another connection can take over its work.
+fn expect_two_is_replaceable() {
+  expect receive("op") == "ROTATION 3 dock=- turn=requested waiting=1,2(disconnected)\n"
+  _ = send("one", "CLEAR 3\n")
+  expect summary() == "3 dock=- turn=requested waiting=2(disconnected)"
+  expect send("spare", "STATION 2\n") == "OK\nROTATION 3 work red\n"
+  expect send("spare", "CLEAR 3\n") == "OK\nROTATION 4 work blue\n"
+}
+
+test "a station that stops reading is dropped after 60 s, which frees its number" with scenarios {
+  with_two_shirts(() => {
+    // These notices are more than the 64 KB that a simulated connection holds.
+    _ = send("op", "OFF 2\nON 2\n".repeat(2000))
+    wait(58s)
+    expect last_words("rival", "STATION 2\n") == "ERR taken\n"
+    expect link_of(2) == "connected"
+
+    wait(4s)
+    expect_two_is_replaceable()
+    expect not last_words("two", "CLEAR 4\n").contains("OK")
+    expect summary() == "4 dock=- turn=held waiting=2,3(disconnected)"
+  })
+}
+
+test "a station that stops in the middle of a line is dropped after 60 s, whatever it's sent"
+    with scenarios {
+  with_two_shirts(() => {
+    expect send("two", "CLEAR 3") == ""
+    for _ in 0..3 {
+      wait(19s)
+      _ = send("op", "OFF 2\nON 2\n")
+    }
+
+    expect link_of(2) == "connected"
+    wait(3s)
+    expect_two_is_replaceable()
+    expect last_words("two").ends_with("BYE idle\n")
+  })
+}
+
+test "a line may have 256 bytes, and a station that sends more is dropped" with scenarios {
+  ending = each("\n", "\r\n")
+  with_two_shirts(() => {
+    expect send("two", "CLEAR 2".pad_end(256) + ending) == "ERR stale\n"
+    expect last_words("two", "CLEAR 3".pad_end(257) + ending) == "BYE too_long\n"
+    expect_two_is_replaceable()
+  })
+}
