@@ -22,14 +22,17 @@ data Options is cli.Cli {
 }
 
 // The exit code is 2 for a bad option, and 1 for any other failure.
-fn main() {
+fn main() { run_server(talk.options) }
+
+// The limits are a parameter so that a test can fill the server with a few connections.
+fn run_server(limits: listener.Options) {
   options = cli.read<Options>("carousel")
   with Shared = shop.new() {
     // Nobody signs in, so only this machine may connect.
     has_listened = listener.serve(
       "127.0.0.1",
       options.port,
-      talk.options,
+      limits,
       port => Console.line("listening on 127.0.0.1:{port}"),
       connection => talk.handle_connection(edit connection),
       talk.send_goodbye,

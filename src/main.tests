@@ -386,3 +386,51 @@ test "a line may have 256 bytes, and a station that sends more is dropped" with 
     expect_two_is_replaceable()
   })
 }
+
+// ## A full server
+
+// Runs `scenario` on a server with room for three connections, of which "op" and "one" have two.
+fn with_one_free_slot(scenario: fn()) {
+  limits = listener.Options { ..talk.options, max_connections: 3 }
+  scenarios.run(
+    () => {
+      run_server(limits)
+      0
+    },
+    settings: ["--port", "8090"],
+    () => {
+      expect send("op", "OPERATOR\n").starts_with("OK\n")
+      expect send("one", "STATION 1\n").starts_with("OK\n")
+      scenario()
+    },
+  )
+}
+
+test "a full server turns a newcomer away, and keeps those who have joined" with scenarios {
+  with_one_free_slot(() => {
+    _ = send("two", "STATION 2\n")
+    wait(each(0s, 8h))
+    expect last_words("three", "STATION 3\n") == "BYE full\n"
+    expect [1, 2, 3].map(link_of) == ["connected", "connected", "disconnected"]
+
+    close("two")
+    wait(1s)
+    expect send("next", "STATION 3\n") == "OK\nROTATION 1 skip -\n"
+  })
+}
+
+test "a connection that hasn't joined can't keep a station out of a full server" with scenarios {
+  with_one_free_slot(() => {
+    expect send("stranger", each("", "STAT")) == ""
+    wait(5s)
+    expect send("two", "STATION 2\n") == "OK\nROTATION 1 skip -\n"
+    expect last_words("stranger") == "BYE full\n"
+  })
+}
+
+test "a second server on the same port fails, and leaves the first alone" with scenarios {
+  with_two_shirts(() => {
+    expect scenarios.run_command("--port 8090").exit_code == 1
+    expect summary() == "3 dock=- turn=requested waiting=1,2"
+  })
+}
