@@ -434,3 +434,92 @@ test "a second server on the same port fails, and leaves the first alone" with s
     expect summary() == "3 dock=- turn=requested waiting=1,2"
   })
 }
+
+// ## Generated sessions
+// The text of STATUS is proved, so it serves as the reference for what each connection was sent.
+
+type Seat = Int where 0 <= it <= 3  // Seat 0 is a second operator, and the others are stations.
+type Action = connect(Seat) | disconnect(Seat) | finish(Seat) | switch(Seat, Bool) | load | hold
+type Actions = List<Action> where it.size <= 24
+
+// The last notice on each connection that has joined and is still open.
+type Screens = Map<Seat, Text>
+
+fn send_from(edit screens: Screens, seat: Seat, text: Str) -> Text {
+  arrived = send("seat-{seat}", text)
+  for line in arrived.lines() {
+    if line.starts_with("ROTATION ") { screens[seat] = line }
+  }
+
+  arrived
+}
+
+fn take_action(edit screens: Screens, action: Action) {
+  match action {
+    :connect(0) if screens.has(0) => {}
+    :connect(seat) if screens.has(seat) => {
+      expect last_words("rival", "STATION {seat}\n") == "ERR taken\n"
+    }
+    :connect(seat) => {
+      role = if seat == 0 { "OPERATOR" } else { "STATION {seat}" }
+      expect send_from(edit screens, seat, "{role}\n").starts_with("OK\nROTATION ")
+    }
+    :disconnect(seat) => if screens.swap_remove(seat) is not none { close("seat-{seat}") }
+    :finish(seat) => if screens.has(seat) {
+      line = "{if seat == 0 { "TURN" } else { "CLEAR" }} {summary().cut(' ').0}\n"
+      expect send_from(edit screens, seat, line).starts_with("OK\n")
+    }
+    :switch(seat, is_on) => _ = send("op", "{if is_on { "ON" } else { "OFF" }} {seat}\n")
+    :load => _ = send("op", "LOAD red\n")
+    :hold => _ = send("op", "HOLD\n")
+  }
+}
+
+fn expect_screens_match_status(edit screens: Screens) {
+  wait(1s)
+  for seat in screens.keys() { _ = send_from(edit screens, seat, "") }
+
+  now = summary()
+  if screens.get(0) is some(screen) { expect screen == "ROTATION {now}" }
+
+  status = send("op", "STATUS\n")
+  for station in 1..=3 {
+    if screens.get(station) is some(screen) {
+      job = screen.trim_prefix("ROTATION {now.cut(' ').0} ")
+      expect status.contains("STATION {station} {job} connected\n")
+    } else {
+      expect link_of(station) == "disconnected"
+    }
+  }
+}
+
+test "as clients come and go, STATUS says who is there and each has the latest notice" (
+  actions: Actions,
+) with scenarios {
+  opening: List<Action> = [:connect(0), :connect(1), :connect(2), :load, :finish(0)]
+  with_server(() => {
+    var screens = Screens()
+    for action in opening + actions {
+      take_action(edit screens, action)
+      expect_screens_match_status(edit screens)
+    }
+  })
+}
+
+test "a disconnect that races with two reconnections leaves the number with at most one"
+    with scenarios {
+  with_two_shirts(() => {
+    replies = simulate(only: [], () => tasks.map_index(3, i => if i == 0 {
+      close("two")
+      ""
+    } else {
+      send("rival-{i}", "STATION 2\n")
+    }))
+
+    winners = replies.count(reply => reply == "OK\nROTATION 3 work red\n")
+    expect winners <= 1
+    expect replies.count(reply => reply == "ERR taken\n") == 2 - winners
+    holder = if winners == 1 { "2" } else { "2(disconnected)" }
+    expect summary() == "3 dock=- turn=requested waiting=1,{holder}"
+  })
+}
