@@ -8,6 +8,13 @@ test "any other label is refused" {
   expect parse_command("{each("LOAD", "UNLOAD")} {label}") is none
 }
 
+test "every byte is tried in a label, in the first place and in a later one" {
+  allowed = "ABCDEFGHIJKLMNOPQRSTUVWXYZabcdefghijklmnopqrstuvwxyz0123456789_-"
+  byte = u8(each(0..256))
+  expect (Shirt.of("a{Char(byte)}") is not none) == allowed.bytes.has(byte)
+  expect (Shirt.of("{Char(byte)}a") is not none) == (allowed.bytes.has(byte) and byte != '-')
+}
+
 expect parse_role("STATION 1") == :station(1)
 expect parse_role("STATION 5") == :station(5)
 
