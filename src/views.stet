@@ -4,7 +4,7 @@ import ./protocol { Role }
 import ./shop { Shop }
 
 // ## What README.md says that clients are told
-// These are for the claims. They share no helper with the code below, and don't use `duty`.
+// These are for the claims. They call none of the code below, and don't use `duty`.
 
 spec fn shirt_word(platen: Shirt?) -> [u8] {
   if platen is some(shirt) { shirt } else { "-" }
@@ -43,6 +43,9 @@ spec fn station_line(shop: Shop, station: Station) -> [u8] {
   link = if shop.is_connected[station] { " connected\n" } else { " disconnected\n" }
   "STATION {station} " + job_words(shop.carousel, station) + link
 }
+
+// The claims and the code both go through `stations`, so a slip in it would be in both.
+pub proof fn stations_are_listed_in_order() { claim stations == range_list(1, 6) }
 
 // No label can pass for an empty platen, or forge another word, field or line.
 pub proof fn label_is_unmistakable(shirt: Shirt) {
