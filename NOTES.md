@@ -12,6 +12,8 @@
 4. A disconnect never lets the carousel turn, and the operator can always see who is holding it up.
 5. No shirt is lost, doubled or put out of order. A turn moves each one a single step, and adds one to the rotation's number.
 6. A station is told the current rotation and what is in front of it, and is told to work exactly when the carousel would wait for it.
+7. A shirt comes or goes only at the dock, by an accepted `LOAD` or `UNLOAD` that names it, and never while a turn is pending.
+8. A station has at most one connection, and is shown as connected exactly while it has one. However that connection ends, its number is freed.
 
 ## Other rules
 - A shirt that isn't unloaded goes round again, and each station works on it again. Two shirts may have the same label.
@@ -21,5 +23,7 @@
 - Operators share one request to turn. Any of them can withdraw it, and it stands if the one who made it disconnects.
 - A notice describes the present. A client that falls behind may miss some, but always gets the latest.
 - A client that has joined may stay silent for ever. It's dropped if it stops for 60 s in the middle of a line, or reads nothing for 60 s once its connection has backed up. One that hasn't joined is dropped after 60 s of silence.
+- When the server has no room for another connection, it closes one that hasn't joined yet to make room, or else turns the newcomer away. Either gets `BYE full`.
+- If several reasons for a refusal apply, `syntax` comes first, then `not_allowed`, then `turn_requested`.
 - A line that a disconnect cuts short is discarded.
 - Rotation numbers start again when the server does, so a station that reconnects has to wait for its notice before it reports.

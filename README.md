@@ -65,15 +65,38 @@ A station should start work only on a `work` notice, and only once in a rotation
 The server closes a connection whose first line it refuses. Otherwise it says why it's closing, with `BYE shutdown`, `BYE full`, `BYE idle` or `BYE too_long`.
 
 ## What's proved
-These hold for every sequence of commands, once they've been parsed. The claims are in src/shop.stet and src/carousel.stet.
+**The carousel,** for every sequence of commands (src/shop.stet and src/carousel.stet):
 - A turn never takes a shirt from a station that is on and hasn't reported clear for this rotation.
 - A report is recorded exactly when that station sends it for the current rotation. After a turn, every station that is on and has a shirt has to report again.
 - Each turn uses up the operator's request for that rotation. A turn that has been requested happens as soon as no station has work.
 - Connecting, disconnecting and refused commands do nothing to the carousel, and only an operator's `ON` or `OFF` switches a station.
-- A turn adds one to the rotation's number, and moves every shirt one step. Otherwise shirts only come and go at the dock, by an operator's `LOAD` or `UNLOAD`.
-- A station's duty is `work` exactly when the carousel would wait for it.
+- A turn adds one to the rotation's number, and moves every shirt one step.
+- An accepted `LOAD` puts its shirt on the empty platen at the dock, and an accepted `UNLOAD` takes off the shirt that it names. Neither turns the carousel, and nothing else adds or removes a shirt.
+- A command is accepted unless one of the reasons in the table above applies, and then it's refused for that reason.
+
+**Who is connected** (src/shop.stet and src/talk.stet):
+- Nobody is at first. Joining is refused exactly when that station is already connected, or 100 operators are.
+- Joining takes one place in the role that the line names, and leaving frees that place and no other. No command changes who is connected.
+- A connection runs commands only in the role that it joined, and only while it holds that place. It leaves once as it ends, and one that was refused frees nobody's place.
+
+**The lines** (src/protocol.stet, src/views.stet and src/talk.stet):
+- A line is read as a role or a command exactly when its words spell that one, and that's the one that is run.
+- For any state, the text of each notice and of the `CAROUSEL` and `STATION` lines is as described above. The operator's list has just the stations that the carousel would wait for, and marks just those of them that are disconnected.
+- A station's duty is `work` exactly when the carousel would wait for it, and `off` exactly when it's switched off. Otherwise it's `skip` if the platen is empty, and `clear` if it isn't.
+- No label can pass for `-`, or for another word or line.
+
+No index or conversion in the server's own code can fail.
+
+**Where the proofs stop.** They cover a line once it has been read, and a notice until it's sent. They take it on trust that Stet's libraries commit each change to the shared state whole, and one at a time. They don't cover a connection that is ended by a panic or by its limit on memory or processor time. A cleanup frees its place then, and that isn't tested either.
+
+## What's checked at run time
+Only that the rotation's number and the count of operators don't overflow.
 
 ## What's only tested
-- Parsing, and the text of replies, notices and `STATUS`, including who the operator is told is holding things up. These are compared with a plain model on generated commands.
-- That each connection acts in its own role and gets its notices, through races, disconnects, slow readers and shutdown, on a simulated network.
+- Which labels are allowed, the limit of 256 bytes on a line, the carousel's starting state, and the words `OK`, `ERR` and `BYE` with their reasons.
+- That replies arrive in order and each client gets its latest notice, through generated sessions, races, disconnects, slow readers and shutdown, on a simulated network.
+- That a connection is dropped after 60 s if it never joins, stops in the middle of a line or stops reading. When a station is dropped, the operator is told, the carousel still waits, and another connection can take its number.
+- That a full server says `BYE full` to a newcomer and keeps its quiet clients, but makes room by closing a connection that hasn't joined. These tests give it room for three connections. The real number depends on the machine's limits on open files and memory.
 - A shift of 5,000 shirts on real sockets, with five stations and 100 operators.
+
+Commands, refusals and notices are also compared with a plain model, in case a claim is wrong.
