@@ -23,7 +23,7 @@
 - Operators share one request to turn. Any of them can withdraw it, and it stands if the one who made it disconnects.
 - A notice describes the present. A client that falls behind may miss some, but always gets the latest.
 - A client that has joined may stay silent for ever. It's dropped if it stops for 60 s in the middle of a line, or reads nothing for 60 s once its connection has backed up. One that hasn't joined is dropped after 60 s of silence.
-- When the server has no room for another connection, it closes one that hasn't joined yet to make room, or else turns the newcomer away. Either gets `BYE full`.
+- When the server has no room for another connection, it closes one that hasn't joined within 5 s (or sooner, in a flood), or else turns the newcomer away. Either gets `BYE full`.
 - If several reasons for a refusal apply, `syntax` comes first, then `not_allowed`, then `turn_requested`.
 - A line that a disconnect cuts short is discarded.
 - Rotation numbers start again when the server does, so a station that reconnects has to wait for its notice before it reports.

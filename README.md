@@ -94,7 +94,7 @@ Only that the rotation's number and the count of operators don't overflow.
 
 ## What's only tested
 - Which labels are allowed, the limit of 256 bytes on a line, the carousel's starting state, and the words `OK`, `ERR` and `BYE` with their reasons.
-- That replies arrive in order and each client gets its latest notice, through generated sessions, races, disconnects, slow readers and shutdown, on a simulated network.
+- That each join, leave and command is applied just once, that replies arrive in order, and that each client gets its latest notice, through generated sessions, races, disconnects, slow readers and shutdown, on a simulated network.
 - That a connection is dropped after 60 s if it never joins, stops in the middle of a line or stops reading. When a station is dropped, the operator is told, the carousel still waits, and another connection can take its number.
 - That a full server says `BYE full` to a newcomer and keeps its quiet clients, but makes room by closing a connection that hasn't joined. These tests give it room for three connections. The real number depends on the machine's limits on open files and memory.
 - A shift of 5,000 shirts on real sockets, with five stations and 100 operators.

@@ -95,6 +95,7 @@ test "a hundred operators can join, and they don't keep a station out" with scen
     close("op-1")
     wait(1s)
     expect send("next", "OPERATOR\n").starts_with("OK\n")
+    expect send("last", "OPERATOR\n") == "ERR taken\n"
   })
 }
 
