@@ -22,3 +22,42 @@ test "a cleanup that runs again doesn't make room for a 101st operator" {
   _ = take first
   expect join("OPERATOR") fails :taken
 }
+
+type Seat = Int where 0 <= it <= 2  // Seat 0 is an operator's, and the others are stations'.
+type Pick = Int where 0 <= it <= 3
+type Event = arrive(Seat) | end(Pick) | clean_up_again(Pick)
+
+test "however cleanups repeat, the places taken are those of the open connections" (
+  events: List<Event>,
+) {
+  // These leave two places for operators, so that a few events can fill them.
+  var onlookers = List<Member>()
+  for _ in 0..98 { onlookers.push(join("OPERATOR")) }
+
+  var open = List<Member>(), ended = List<Member>()
+  for event in events {
+    match event {
+      :arrive(seat) => {
+        line = if seat == 0 { "OPERATOR" } else { "STATION {seat}" }
+        role: Role = if seat == 0 { :operator } else { :station(seat) }
+        if open.count(member => member.role == role) < if seat == 0 { 2 } else { 1 } {
+          open.push(join(line))
+        } else {
+          expect join(line) fails :taken
+        }
+      }
+      :end(pick) => if not open.is_empty() {
+        member = open.remove(pick % open.size)
+        run_cleanup(member)
+        ended.push(member)
+      }
+      :clean_up_again(pick) => if not ended.is_empty() { run_cleanup(ended[pick % ended.size]) }
+    }
+
+    status = run_line(:operator, "STATUS")
+    for station in 1..=2 {
+      is_open = open.any(member => member.role == :station(station))
+      expect status.contains("STATION {station} skip - connected\n") == is_open
+    }
+  }
+}
