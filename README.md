@@ -76,7 +76,7 @@ The server closes a connection whose first line it refuses. Otherwise it says wh
 
 **Who is connected** (src/shop.stet and src/talk.stet):
 - Nobody is at first. Joining is refused exactly when that station is already connected, or 100 operators are.
-- Joining takes one place in the role that the line names, and leaving frees that place and no other. No command changes who is connected.
+- Joining takes one place in the role that the line names, and leaving frees that place and no other, even if it's done twice. No command changes who is connected.
 - A connection runs commands only in the role that it joined, and only while it holds that place. It leaves once as it ends, and one that was refused frees nobody's place.
 
 **The lines** (src/protocol.stet, src/views.stet and src/talk.stet):
@@ -90,7 +90,7 @@ No index or conversion in the server's own code can fail.
 **Where the proofs stop.** They cover a line once it has been read, and a notice until it's sent. They take it on trust that Stet's libraries commit each change to the shared state whole, and one at a time. They don't cover a connection that is ended by a panic or by its limit on memory or processor time. A cleanup frees its place then, and that isn't tested either.
 
 ## What's checked at run time
-Only that the rotation's number and the count of operators don't overflow.
+Only that the rotation's number and the count of joins don't overflow.
 
 ## What's only tested
 - Which labels are allowed, the limit of 256 bytes on a line, the carousel's starting state, and the words `OK`, `ERR` and `BYE` with their reasons.

@@ -9,10 +9,14 @@ const max_operators = 100
 
 pub shared port Shared = SharedState<Shop>
 
+// Each connection that joins is given a new ticket, and holds its place by that.
+pub type Ticket = Int where it >= 1
+
 pub type Shop {
   pub readonly carousel: Carousel = Carousel.new(),
-  pub readonly is_connected: [Bool; platen_count] = [false; platen_count],  // by station
-  operator_count: Int = 0,
+  station_tickets: [Ticket?; platen_count] = [none; platen_count],  // by station
+  operator_tickets: Set<Ticket> = Set(),
+  next_ticket: Ticket = 1,
 }
   // A turn that was asked for is never left waiting for nobody.
   claim not @carousel.is_ready()
@@ -20,14 +24,27 @@ pub type Shop {
   claim every method except [run] { @carousel == old @carousel }
   // No command connects or disconnects anyone.
   claim every method except [join, leave] {
-    every role: Role { @connections(role) == (old self).connections(role) }
+    @station_tickets == old @station_tickets and @operator_tickets == old @operator_tickets
   }
+  // With join's claim, these say that no ticket is given out twice.
+  claim every role: Role, ticket: Ticket {
+    if @holds(role, ticket) { ticket < @next_ticket }
+  }
+  claim every method { @next_ticket >= old @next_ticket }
+
+// Whether the connection with this ticket has a place in this role.
+spec fn Shop.holds(self, role: Role, ticket: Ticket) -> Bool {
+  match role {
+    :operator => @operator_tickets.has(ticket)
+    :station(station) => @station_tickets[station] == ticket
+  }
+}
 
 // How many connections have this role.
 spec fn Shop.connections(self, role: Role) -> Int {
   match role {
-    :operator => @operator_count
-    :station(station) => Int(@is_connected[station])
+    :operator => @operator_tickets.size
+    :station(station) => Int(@station_tickets[station] is not none)
   }
 }
 
@@ -39,7 +56,13 @@ fn Shop.new() -> Shop {
 
 pub fn new() -> SharedState<Shop> { shared_state.new(Shop.new()) }
 
-pub fn Shop.join(edit self, role: Role) {
+pub fn Shop.is_connected(self, station: Station) -> Bool {
+  claim result == (@connections(:station(station)) > 0)
+
+  @station_tickets[station] is not none
+}
+
+pub fn Shop.join(edit self, role: Role) -> Ticket {
   // Each station has one place and the operators have 100. Nobody is refused a free one.
   spec places = if role is :operator { 100 } else { 1 }
   claim if (old self).connections(role) < places { succeeds } else { fails :taken }
@@ -48,24 +71,40 @@ pub fn Shop.join(edit self, role: Role) {
     @connections(other) == (old self).connections(other) + Int(succeeds and other == role)
   }
 
+  // The newcomer holds its place by a new ticket, and everyone else keeps theirs.
+  claim if succeeds {
+    @holds(role, result) and old @next_ticket <= result < @next_ticket
+  }
+
+  claim every other: Role, ticket: Ticket {
+    if (old self).holds(other, ticket) { @holds(other, ticket) }
+  }
+
+  ticket = @next_ticket
   match role {
-    :operator if @operator_count < max_operators => @operator_count += 1
-    :station(station) if not @is_connected[station] => @is_connected[station] = true
+    :operator if @operator_tickets.size < max_operators => @operator_tickets.add(ticket)
+    :station(station) if not @is_connected(station) => @station_tickets[station] = ticket
     :operator | :station(_) => fail Refusal.taken
   }
+
+  @next_ticket = ticket.checked_add(1) else panic("no shop sees 2^63 connections")
+  ticket
 }
 
-pub fn Shop.leave(edit self, role: Role) {
-  // A client that had joined frees its own place, and nobody else's.
-  claim if (old self).connections(role) > 0 {
-    every other: Role {
-      @connections(other) == (old self).connections(other) - Int(other == role)
-    }
+pub fn Shop.leave(edit self, role: Role, ticket: Ticket) {
+  // A client frees its own place, and nobody else's, even if it has left already.
+  claim every other: Role, held: Ticket {
+    @holds(other, held) == ((old self).holds(other, held) and (other, held) != (role, ticket))
+  }
+
+  claim every other: Role {
+    @connections(other)
+      == (old self).connections(other) - Int(other == role and (old self).holds(role, ticket))
   }
 
   match role {
-    :operator => @operator_count -= 1
-    :station(station) => @is_connected[station] = false
+    :operator => @operator_tickets.swap_remove(ticket)
+    :station(station) => if @station_tickets[station] == ticket { @station_tickets[station] = none }
   }
 }
 

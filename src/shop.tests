@@ -24,7 +24,7 @@ type Model {
   shirts: Map<Int, Text> = Map(),  // by platen
   off: Set<Int> = Set(),
   cleared: Set<Int> = Set(),
-  connected: Set<Int> = Set(),
+  connected: Map<Int, Ticket> = Map(),  // by station
   is_requested: Bool = false,
 }
 
@@ -114,11 +114,10 @@ fn take_step(edit shop: Shop, edit model: Model, step: Step) {
       expect send(edit shop, :station(station), "CLEAR {model.number(when)}") == model.answer(when)
       if when is :now { model.cleared.add(station) }
     }
-    :plug(station) => if model.connected.add(station) {
-      shop.join(:station(station))
+    :plug(station) => if model.connected.swap_remove(station) is some(ticket) {
+      shop.leave(:station(station), ticket)
     } else {
-      model.connected.swap_remove(station)
-      shop.leave(:station(station))
+      model.connected[station] = shop.join(:station(station))
     }
     :finish => {
       for station in 1..=5 { take_step(edit shop, edit model, :clear(station, :now)) }

@@ -5,7 +5,7 @@ import tasks
 import server/listener
 import ./protocol { Role }
 import ./refusal { Refusal }
-import ./shop { Shared, Shop }
+import ./shop { Shared, Shop, Ticket }
 import ./views
 
 const max_line_size = 256
@@ -28,25 +28,26 @@ fn change<R: Owned, E>(edit_shop: pure fn(edit Shop) -> R fails E) -> R fails E 
 
 fn notice(role: Role) -> Text { shared_state.read(Shared, shop => views.notice(shop, role)) }
 
-// However a connection ends, even in a panic, its Member is dropped, and that frees its role.
-unique type Member { role: Role } cleanup leave(role)
+// However a connection ends, even in a panic, its Member is dropped, and that frees its place.
+// A cleanup that's interrupted runs again, so it goes by the ticket and not just by the role.
+unique type Member { role: Role, ticket: Ticket } cleanup leave(role, ticket)
 
 fn join(line: [u8]) -> Member {
   claim before Shop.join(_, role) { protocol.parse_role(line) == role }
   claim if protocol.parse_role(line) is not none { Shop.join called } else { fails :syntax }
-  claim if succeeds { Shop.join(role: result.role) returned _ }
+  claim if succeeds { Shop.join(role: result.role) returned result.ticket }
   claim succeeds == (change returned _)
 
   role = protocol.parse_role(line) else fail Refusal.syntax
-  change(shop => shop.join(role))
-  Member { role }
+  ticket = change(shop => shop.join(role))
+  Member { role, ticket }
 }
 
-fn leave(role: Role) {
-  claim before Shop.leave(_, freed) { freed == role }
+fn leave(role: Role, ticket: Ticket) {
+  claim before Shop.leave(_, freed, held) { freed == role and held == ticket }
   claim Shop.leave called
 
-  change(shop => shop.leave(role))
+  change(shop => shop.leave(role, ticket))
 }
 
 pub fn handle_connection(edit connection: listener.Connection) {
@@ -60,7 +61,7 @@ pub fn handle_connection(edit connection: listener.Connection) {
   }
 
   // It frees that role once, as it ends. One that was refused frees nobody's.
-  claim after join(_) returned member { leave(role: member.role) called }
+  claim after join(_) returned member { leave(member.role, member.ticket) called }
   claim if succeeds { leave.calls.size == Int(join returned _) }
   claim if fails { leave.calls.size == Int(join returned _) }
   claim before Shop.run(_, _, _) { leave never called }

@@ -2,7 +2,7 @@
 // such a stop, so these make the cleanup's call early, and the Member's own is the repeat.
 with Shared = shop.new()
 
-fn run_cleanup(member: Member) { leave(member.role) }
+fn run_cleanup(member: Member) { leave(member.role, member.ticket) }
 
 test "a cleanup that runs again doesn't free a station's number from its next connection" {
   first = join("STATION 2")

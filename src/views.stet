@@ -21,7 +21,7 @@ spec fn job_words(carousel: Carousel, station: Station) -> [u8] {
 }
 
 spec fn holder_word(shop: Shop, station: Station) -> [u8] {
-  signed_decimal(station) + if shop.is_connected[station] { "" } else { "(disconnected)" }
+  signed_decimal(station) + if shop.is_connected(station) { "" } else { "(disconnected)" }
 }
 
 spec fn waiting_word(shop: Shop) -> [u8] {
@@ -40,7 +40,7 @@ spec fn summary_words(shop: Shop) -> [u8] {
 }
 
 spec fn station_line(shop: Shop, station: Station) -> [u8] {
-  link = if shop.is_connected[station] { " connected\n" } else { " disconnected\n" }
+  link = if shop.is_connected(station) { " connected\n" } else { " disconnected\n" }
   "STATION {station} " + job_words(shop.carousel, station) + link
 }
 
@@ -60,7 +60,7 @@ fn label(platen: Shirt?) -> Text {
 }
 
 fn holder(shop: Shop, station: Station) -> Text {
-  if shop.is_connected[station] { "{station}" } else { "{station}(disconnected)" }
+  if shop.is_connected(station) { "{station}" } else { "{station}(disconnected)" }
 }
 
 // Who the carousel would wait for, as in "2,4(disconnected)".
@@ -105,7 +105,7 @@ pub fn status(shop: Shop) -> Text {
   for at, station in stations {
     invariant text == first_line + stations[..at].flat_map(done => station_line(shop, done))
 
-    link = if shop.is_connected[station] { "connected" } else { "disconnected" }
+    link = if shop.is_connected(station) { "connected" } else { "disconnected" }
     text.add("STATION {station} {job(shop.carousel, station)} {link}\n")
   }
 
