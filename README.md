@@ -62,7 +62,7 @@ A client is also sent a notice when it joins, and whenever that notice changes. 
 
 A station should start work only on a `work` notice, and only once in a rotation. It can get the same notice again, after reconnecting or being switched back on. If it has already done that work, it just sends `CLEAR` again.
 
-The server closes a connection whose first line it refuses. Otherwise it says why it's closing, with `BYE shutdown`, `BYE full`, `BYE idle` or `BYE too_long`.
+The server closes a connection whose first line it refuses. It gives no reason to a client that has stopped reading, speaks HTTP or TLS, or runs out of memory. Otherwise it says why it's closing, with `BYE shutdown`, `BYE full`, `BYE idle` or `BYE too_long`.
 
 ## What's proved
 **The carousel,** for every sequence of commands (src/shop.stet and src/carousel.stet):
@@ -87,7 +87,7 @@ The server closes a connection whose first line it refuses. Otherwise it says wh
 
 No index or conversion in the server's own code can fail.
 
-**Where the proofs stop.** They cover a line once it has been read, and a notice until it's sent. They take it on trust that Stet's libraries commit each change to the shared state whole, and one at a time. They don't cover a connection that is ended by a panic or by its limit on memory or processor time. A cleanup frees its place then, and that isn't tested either.
+**Where the proofs stop.** They cover a line once it has been read, and a notice until it's sent. They take it on trust that Stet's libraries commit each change to the shared state whole, and one at a time. They don't cover a connection that is ended by a panic or by its limit on memory or processor time. A cleanup frees its place then, which is tested for the memory limit.
 
 ## What's checked at run time
 Only that the rotation's number and the count of joins don't overflow.
@@ -95,7 +95,7 @@ Only that the rotation's number and the count of joins don't overflow.
 ## What's only tested
 - Which labels are allowed, the limit of 256 bytes on a line, the carousel's starting state, and the words `OK`, `ERR` and `BYE` with their reasons.
 - That each join, leave and command is applied just once, that replies arrive in order, and that each client gets its latest notice, through generated sessions, races, disconnects, slow readers and shutdown, on a simulated network.
-- That a connection is dropped after 60 s if it never joins, stops in the middle of a line or stops reading. When a station is dropped, the operator is told, the carousel still waits, and another connection can take its number.
+- That a connection is dropped after 60 s if it goes silent before it joins or in the middle of a line, or if it stops reading. When a station is dropped, the operator is told, the carousel still waits, and another connection can take its number.
 - That a full server says `BYE full` to a newcomer and keeps its quiet clients, but makes room by closing a connection that hasn't joined. These tests give it room for three connections. The real number depends on the machine's limits on open files and memory.
 - A shift of 5,000 shirts on real sockets, with five stations and 100 operators.
 

@@ -1,4 +1,5 @@
 // These tests run the real main on a simulated network and clock.
+import sim
 import tasks
 import server/scenarios { checkpoint, close, send_sigterm, wait, write_bytes }
 
@@ -388,11 +389,10 @@ test "a line may have 256 bytes, and a station that sends more is dropped" with 
   })
 }
 
-// ## A full server
+// ## The server's limits
 
-// Runs `scenario` on a server with room for three connections, of which "op" and "one" have two.
-fn with_one_free_slot(scenario: fn()) {
-  limits = listener.Options { ..talk.options, max_connections: 3 }
+// Runs `scenario` on a server with these limits, once "op" and station "one" have joined.
+fn with_limits(limits: listener.Options, scenario: fn()) {
   scenarios.run(
     () => {
       run_server(limits)
@@ -405,6 +405,10 @@ fn with_one_free_slot(scenario: fn()) {
       scenario()
     },
   )
+}
+
+fn with_one_free_slot(scenario: fn()) {
+  with_limits(listener.Options { ..talk.options, max_connections: 3 }, scenario)
 }
 
 test "a full server turns a newcomer away, and keeps those who have joined" with scenarios {
@@ -424,6 +428,34 @@ test "a connection that hasn't joined can't keep a station out of a full server"
   with_one_free_slot(() => {
     expect send("stranger", each("", "STAT")) == ""
     wait(5s)
+    expect send("two", "STATION 2\n") == "OK\nROTATION 1 skip -\n"
+    expect last_words("stranger") == "BYE full\n"
+  })
+}
+
+test "a station that's stopped by its memory limit frees its number, and is still waited for"
+    with scenarios {
+  sim.allow_panics(1)
+  limits = listener.Options { ..talk.options, limits: tasks.Limits { memory: 16 << 10 } }
+  with_limits(limits, () => {
+    _ = send("op", "LOAD red\nTURN 1\nTURN 2\n")
+
+    // The replies are held back to be sent together, and they don't fit.
+    expect not last_words("one", "STATUS\n".repeat(500)).contains("BYE")
+    expect receive("op") == "ROTATION 2 dock=- turn=requested waiting=1(disconnected)\n"
+    expect send("spare", "STATION 1\n") == "OK\nROTATION 2 work red\n"
+    expect send("spare", "CLEAR 2\n") == "OK\nROTATION 3 skip -\n"
+  })
+}
+
+test "a connection that drips its first line stays, but only until its room is needed"
+    with scenarios {
+  with_one_free_slot(() => {
+    for _ in 0..4 {
+      wait(50s)
+      expect not write_bytes("stranger", " ", 1s).is_closed()
+    }
+
     expect send("two", "STATION 2\n") == "OK\nROTATION 1 skip -\n"
     expect last_words("stranger") == "BYE full\n"
   })
