@@ -85,9 +85,9 @@ The server closes a connection whose first line it refuses. It gives no reason t
 - A station's duty is `work` exactly when the carousel would wait for it, and `off` exactly when it's switched off. Otherwise it's `skip` if the platen is empty, and `clear` if it isn't.
 - No label can pass for `-`, or for another word or line.
 
-No index or conversion in the server's own code can fail.
+The compiler checks that only joining, leaving and running a line change the shared state, and that only `Shop.run` calls the methods that work the carousel. No index or conversion in the server's own code can fail.
 
-**Where the proofs stop.** They cover a line once it has been read, and a notice until it's sent. They take it on trust that Stet's libraries commit each change to the shared state whole, and one at a time. They don't cover a connection that is ended by a panic or by its limit on memory or processor time. A cleanup frees its place then, which is tested for the memory limit.
+**Where the proofs stop.** They cover a line once it has been read, and a notice until it's sent. They take it on trust that Stet's libraries commit each change to the shared state whole, and one at a time. The carousel's claims are about its methods and `Shop.run`, so a new function in src/shop.stet or src/carousel.stet that writes its fields would need claims of its own. They don't cover a connection that is ended by a panic or by its limit on memory or processor time. A cleanup frees its place then, which is tested for the memory limit.
 
 ## What's checked at run time
 Only that the rotation's number and the count of joins don't overflow.

@@ -6,16 +6,29 @@ must only panic explicitly
 
 import cli
 import net
+import shared_state
 import tasks
 import server/listener
+import ./carousel { Carousel }
 import ./shop { Shared, Shop }
 import ./talk
 
-// The shop only changes through these functions, so nothing gets round their claims.
+// The shop only changes when a connection joins, leaves or runs a line.
+claim never uses shared_state.change except [talk.change]
+claim never uses talk.change except [talk.join, talk.leave, talk.run_line]
+claim never uses talk.change except [talk.handle_connection]
 claim never uses Shop.join except [talk.join]
 claim never uses Shop.leave except [talk.leave]
 claim never uses Shop.run except [talk.run_line]
-claim never uses talk.change except [talk.handle_connection]
+
+// Only Shop.run works the carousel, so its claims cover every use. List a new method here too.
+claim never uses Carousel.load except [Shop.run]
+claim never uses Carousel.unload except [Shop.run]
+claim never uses Carousel.switch except [Shop.run]
+claim never uses Carousel.report_clear except [Shop.run]
+claim never uses Carousel.request_turn except [Shop.run]
+claim never uses Carousel.withdraw_request except [Shop.run]
+claim never uses Carousel.turn_if_ready except [Shop.run]
 
 data Options is cli.Cli {
   port: net.Port,  // where to listen, on this machine

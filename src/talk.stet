@@ -39,7 +39,12 @@ fn join(line: [u8]) -> Member {
   claim succeeds == (change returned _)
 
   role = protocol.parse_role(line) else fail Refusal.syntax
-  ticket = change(shop => shop.join(role))
+  ticket = change(shop => {
+    claim shop.carousel == old shop.carousel
+
+    shop.join(role)
+  })
+
   Member { role, ticket }
 }
 
@@ -47,7 +52,12 @@ fn leave(role: Role, ticket: Ticket) {
   claim before Shop.leave(_, freed, held) { freed == role and held == ticket }
   claim Shop.leave called
 
-  change(shop => shop.leave(role, ticket))
+  change(shop => {
+    // Whatever else a disconnect comes to do, it can't let the carousel turn.
+    claim shop.carousel == old shop.carousel
+
+    shop.leave(role, ticket)
+  })
 }
 
 pub fn handle_connection(edit connection: listener.Connection) {
