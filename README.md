@@ -80,14 +80,14 @@ The server closes a connection whose first line it refuses. It gives no reason t
 - A connection runs commands only in the role that it joined, and only while it holds that place. It leaves once as it ends, and one that was refused frees nobody's place.
 
 **The lines** (src/protocol.stet, src/views.stet and src/talk.stet):
-- A line is read as a role or a command exactly when its words spell that one, and that's the one that is run.
+- A line is read as a role or a command exactly when its words spell that one, and that's the one that is run. The server joins or runs nothing but the line that it has just read from that connection.
 - For any state, the text of each notice and of the `CAROUSEL` and `STATION` lines is as described above. The operator's list has just the stations that the carousel would wait for, and marks just those of them that are disconnected.
 - A station's duty is `work` exactly when the carousel would wait for it, and `off` exactly when it's switched off. Otherwise it's `skip` if the platen is empty, and `clear` if it isn't.
 - No label can pass for `-`, or for another word or line.
 
 The compiler checks that only joining, leaving and running a line change the shared state, and that only `Shop.run` calls the methods that work the carousel. No index or conversion in the server's own code can fail.
 
-**Where the proofs stop.** They cover a line once it has been read, and a notice until it's sent. They take it on trust that Stet's libraries commit each change to the shared state whole, and one at a time. The carousel's claims are about its methods and `Shop.run`, so a new function in src/shop.stet or src/carousel.stet that writes its fields would need claims of its own. They don't cover a connection that is ended by a panic or by its limit on memory or processor time. A cleanup frees its place then, which is tested for the memory limit.
+**Where the proofs stop.** They cover what a line does once it has been read, and the text of a notice. They don't show that every line gets run, or that a reply or a notice is ever sent. They take it on trust that Stet's libraries commit each change to the shared state whole, and one at a time. The carousel's claims are about its methods and `Shop.run`, so a new function in src/shop.stet or src/carousel.stet that writes its fields would need claims of its own. They don't cover a connection that is ended by a panic or by its limit on memory or processor time. A cleanup frees its place then, which is tested for the memory limit.
 
 ## What's checked at run time
 Only that the rotation's number and the count of joins don't overflow.

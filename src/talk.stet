@@ -61,6 +61,10 @@ fn leave(role: Role, ticket: Ticket) {
 }
 
 pub fn handle_connection(edit connection: listener.Connection) {
+  // The server never speaks for a client: it acts only on the line that it has just read.
+  claim before join(line) { last listener.Connection.read_line returned line }
+  claim before run_line(_, line) { last listener.Connection.read_line_or returned some(line) }
+
   // A connection acts, and is sent notices, only in the role that it joined.
   claim before Shop.run(_, role, _) {
     any join(_) returned member { member.role == role }
