@@ -90,7 +90,7 @@ pub fn Carousel.load(edit self, shirt: Shirt) {
   @platens[dock] = shirt
 }
 
-// The operator names the shirt, so that a command that arrives late can't take off the next one.
+// The operator names the shirt, so that a late command can't take off one with another label.
 pub fn Carousel.unload(edit self, shirt: Shirt) {
   claim succeeds == (not old @is_turn_requested and old @platens[dock] == shirt)
   claim if succeeds { @platens[dock] is none } else { self == old self }
