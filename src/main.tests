@@ -210,6 +210,42 @@ test "reports and requests that race, each sent twice, turn the carousel once" w
 
 // ## Switching stations on and off
 
+test "OFF is refused for a station that a pending turn is waiting for" with scenarios {
+  with_server(() => {
+    _ = send("one", "STATION 1\n")
+    _ = send("op", "LOAD red\nTURN 1\nTURN 2\n")
+    expect receive("one").ends_with("ROTATION 2 work red\n")
+    expect send("op", "OFF 1\n") == "ERR turn_requested\n"
+    expect receive("one") == ""
+    expect send("op", "STATUS\n")
+      .starts_with("CAROUSEL 2 dock=- turn=requested waiting=1\nSTATION 1 work red connected\n")
+    expect send("op", "OFF 4\n") == "OK\n"
+    expect summary() == "2 dock=- turn=requested waiting=1"
+
+    // It makes no difference whether the station is connected. The operator has to hold the turn.
+    close("one")
+    expect receive("op") == "ROTATION 2 dock=- turn=requested waiting=1(disconnected)\n"
+    expect send("op", "OFF 1\n") == "ERR turn_requested\n"
+    expect send("one", "STATION 1\n") == "OK\nROTATION 2 work red\n"
+    _ = receive("op")
+    expect send("op", "HOLD\n") == "OK\nROTATION 2 dock=- turn=held waiting=1\n"
+    expect send("op", "OFF 1\n") == "OK\nROTATION 2 dock=- turn=held waiting=-\n"
+    expect receive("one") == "ROTATION 2 off red\n"
+    expect send("op", "TURN 2\n") == "OK\nROTATION 3 dock=- turn=held waiting=2(disconnected)\n"
+
+    // A station that has reported may be switched off.
+    for line in ["ON 1", "LOAD blue", "OFF 2"] { expect send("op", "{line}\n").starts_with("OK\n") }
+
+    expect send("op", "TURN 3\n") == "OK\nROTATION 4 dock=- turn=held waiting=1,3(disconnected)\n"
+    _ = send("op", "TURN 4\n")
+    _ = send("one", "CLEAR 4\n")
+    _ = receive("op")
+    expect send("op", "OFF 1\nOFF 3\n") == "OK\nERR turn_requested\n"
+    expect send("one", "OFF 3\n") == "ROTATION 4 off blue\nERR not_allowed\n"
+    expect summary() == "4 dock=- turn=requested waiting=3(disconnected)"
+  })
+}
+
 test "switching off a dead station lets the carousel go on" with scenarios {
   with_two_shirts(() => {
     close("two")
