@@ -138,15 +138,19 @@ pub fn Shop.run(edit self, role: Role, command: Command) {
   spec before = old @carousel
 
   // **The barrier.** A turn never takes a shirt from a station that's on, unless that station has
-  // reported clear for this rotation, either earlier or in this very command.
+  // reported clear for this rotation, either earlier or in this very command. It's the stations
+  // that were on before the command that count, so no command can excuse one and turn as well.
   claim if has_turned(before, @carousel) {
     every station: Station {
-      if @carousel.is_on[station] and before.platens[station] is not none {
+      if before.is_on[station] and before.platens[station] is not none {
         before.reported[station] == before.rotation
           or is_report(role, command, station, before.rotation)
       }
     }
   }
+
+  // Only a request or a report sets a turn off, so switching a station never does.
+  claim if has_turned(before, @carousel) { command is :turn(_) | :clear(_) }
 
   // **Reports.** One is recorded exactly when that station sends it for the current rotation.
   claim every station: Station {
