@@ -1,11 +1,7 @@
 # Notes
 
 ## Open questions about the spec
-- **What starts a turn?** The spec says when the carousel may turn, but not what sets it off. Left to itself, an empty carousel would spin for ever, and nobody could load it. So the operator asks for each turn, as with a foot pedal, and it happens as soon as the stations allow.
-- **May the operator switch off a station that is still working?** The spec waits only for active stations, so yes, and a turn that was waiting for that station alone happens at once. It's the only way past a dead station. The server can't tell whether that station has moved out of the way, so the operator has to look first.
-- **Does a report outlive its connection?** The spec only covers a station that disconnects before reporting. Here a report stands for the rest of its rotation.
 - **Should rotation numbers go on across a restart?** They start again at 1, with an empty carousel, so a station that reconnects has to wait for its notice before it reports. It can't tell a crash from a lost connection, though. If the new run has reached the rotation that it last worked in, it may repeat its `CLEAR`, and the carousel takes a new shirt past it unprinted. Starting each run at a number taken from the clock would prevent that, but make the numbers long to type.
-- **May the operator throw out a station that has hung?** One that stays connected and silent keeps its number for ever, so a replacement gets `ERR taken`. The operator can switch it off, or end its process. A command to drop it would be quicker, but the replacement could then report clear while the old one is still in the way.
 
 ## Rules that must always hold
 1. The carousel never turns while a station that is on has a shirt in front of it and hasn't reported clear for this rotation.
@@ -16,8 +12,13 @@
 6. A station is told the current rotation and what is in front of it, and is told to work exactly when the carousel would wait for it.
 7. A shirt comes or goes only at the dock, by an accepted `LOAD` or `UNLOAD` that names it, and never while a turn is pending.
 8. A station has at most one connection, and is shown as connected exactly while it has one. However that connection ends, its number is freed, and nobody else's place is.
+9. Switching a station off never turns the carousel.
 
 ## Other rules
+- The operator asks for each turn. The carousel never turns unasked.
+- A report stands for the rest of its rotation, even after its station disconnects.
+- There is no command to throw out a station that has hung, since its replacement could report clear while it's still in the way. It keeps its number until its connection ends.
+- While a turn is pending, `OFF` is refused for a station whose duty is `work`, whether or not it's connected, and even if the turn is waiting for others too.
 - A shirt that isn't unloaded goes round again, and each station works on it again. Two shirts may have the same label, and a late or repeated `UNLOAD` can't tell them apart.
 - A repeated `CLEAR` or `TURN` for the current rotation gets `OK`, and changes nothing.
 - A station that is off or faces an empty platen may still report. If it's switched on later in that rotation, its report stands.

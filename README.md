@@ -43,14 +43,14 @@ The first line is `OPERATOR`, or `STATION n`. Each line gets `OK` or `ERR reason
 | operator | `UNLOAD shirt` | Takes that shirt off the platen at the dock |
 | operator | `TURN rotation` | Asks for one turn, which happens as soon as no station has work |
 | operator | `HOLD` | Withdraws that request, unless the turn has already happened |
-| operator | `ON n`, `OFF n` | Switches a station on or off |
+| operator | `ON n`, `OFF n` | Switches a station on or off. That never turns the carousel |
 | station | `CLEAR rotation` | Reports that it has finished and is out of the way |
 | either | `STATUS` | Sends a `CAROUSEL` line like the operator's notice, five lines like `STATION 2 work red disconnected`, and then `OK` |
 
 | Reason | Meaning |
 |-|-|
 | `stale`, `early` | That rotation is over, or hasn't begun. The line is discarded |
-| `turn_requested` | The dock can't be used while a turn is pending. Send `HOLD` first |
+| `turn_requested` | While a turn is pending, the dock can't be used, and a station whose duty is `work` can't be switched off. Send `HOLD` first |
 | `occupied`, `not_at_dock` | The dock already has a shirt, or doesn't have that one |
 | `taken` | That station is already connected, or 100 operators are |
 | `not_allowed` | The command belongs to the other role |
@@ -60,6 +60,8 @@ A client is also sent a notice when it joins, and whenever that notice changes. 
 - **An operator** gets `ROTATION number dock=shirt turn=held|requested waiting=stations`.
 - **A station** gets `ROTATION number duty shirt`. Its duty is `work` (the carousel is waiting for it), `clear` (it has reported), `skip` (the platen is empty) or `off`.
 
+To get past a station that has died, the operator sends `HOLD` and `OFF n`, looks to see that it's out of the way, and asks for the turn again.
+
 A station should start work only on a `work` notice, and only once in a rotation. It can get the same notice again, after reconnecting or being switched back on. If it has already done that work, it just sends `CLEAR` again.
 
 The server closes a connection whose first line it refuses. It gives no reason to a client that has stopped reading, speaks HTTP or TLS, or runs out of memory. Otherwise it says why it's closing, with `BYE shutdown`, `BYE full`, `BYE idle` or `BYE too_long`.
@@ -67,6 +69,7 @@ The server closes a connection whose first line it refuses. It gives no reason t
 ## What's proved
 **The carousel,** for every sequence of commands (src/shop.stet and src/carousel.stet):
 - A turn never takes a shirt from a station that is on and hasn't reported clear for this rotation.
+- Only a `TURN` or a `CLEAR` sets a turn off. Switching a station never does.
 - A report is recorded exactly when that station sends it for the current rotation. After a turn, every station that is on and has a shirt has to report again.
 - Each turn uses up the operator's request for that rotation. A turn that has been requested happens as soon as no station has work.
 - Connecting, disconnecting and refused commands do nothing to the carousel, and only an operator's `ON` or `OFF` switches a station.

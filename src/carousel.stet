@@ -113,7 +113,11 @@ pub fn Carousel.duty(self, station: Station) -> Duty {
   if @reported[station] == @rotation { :clear } else { :work }
 }
 
-pub fn Carousel.switch(edit self, station: Station, is_on: Bool) { @is_on[station] = is_on }
+// A pending turn can't be released by switching off a station, which may still be in the way.
+pub fn Carousel.switch(edit self, station: Station, is_on: Bool) {
+  if not is_on and @is_turn_requested and @duty(station) is :work { fail Refusal.turn_requested }
+  @is_on[station] = is_on
+}
 
 fn Carousel.check_is_current(self, rotation: Rotation) {
   if rotation < @rotation { fail Refusal.stale }

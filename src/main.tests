@@ -246,11 +246,13 @@ test "OFF is refused for a station that a pending turn is waiting for" with scen
   })
 }
 
-test "switching off a dead station lets the carousel go on" with scenarios {
+test "the operator gets past a dead station with HOLD, OFF and a new TURN" with scenarios {
   with_two_shirts(() => {
     close("two")
     _ = send("one", "CLEAR 3\n")
-    _ = send("op", "OFF 2\n")
+    _ = send("op", "HOLD\nOFF 2\n")
+    expect summary() == "3 dock=- turn=held waiting=-"
+    _ = send("op", "TURN 3\n")
     expect summary() == "4 dock=- turn=held waiting=3(disconnected)"
     expect send("op", "STATUS\n").contains("STATION 2 off blue disconnected\n")
   })
@@ -258,15 +260,38 @@ test "switching off a dead station lets the carousel go on" with scenarios {
 
 test "a station that's switched back on is needed at once, unless it has reported" with scenarios {
   with_two_shirts(() => {
-    _ = send("op", "OFF 2\n")
+    _ = send("op", "HOLD\nOFF 2\nTURN 3\n")
     expect summary() == "3 dock=- turn=requested waiting=1"
     _ = send("op", "ON 2\n")
     expect summary() == "3 dock=- turn=requested waiting=1,2"
 
-    _ = send("op", "OFF 2\n")
-    _ = send("two", "CLEAR 3\n")
+    _ = send("op", "HOLD\nOFF 2\nTURN 3\n")
+    expect send("two", "CLEAR 3\n").ends_with("ROTATION 3 off red\nOK\n")
     _ = send("op", "ON 2\n")
     expect summary() == "3 dock=- turn=requested waiting=1"
+  })
+}
+
+test "an OFF that races with another operator's TURN either comes first or is refused"
+    with scenarios {
+  with_two_shirts(() => {
+    _ = send("other", "OPERATOR\nHOLD\n")
+    (answer, _, _) = simulate(
+      only: [],
+      () => tasks.all(
+        () => send("op", "OFF 2\n"),
+        () => send("other", "TURN 3\n"),
+        () => send("one", "CLEAR 3\n"),
+      ),
+    )
+
+    // If the OFF was accepted, it came before the TURN.
+    if answer.contains("OK\n") {
+      expect summary() == "4 dock=- turn=held waiting=3(disconnected)"
+    } else {
+      expect answer.contains("ERR turn_requested\n")
+      expect summary() == "3 dock=- turn=requested waiting=2"
+    }
   })
 }
 
@@ -294,7 +319,7 @@ test "each station is told what a turn brings it" with scenarios {
 test "a station is told when it's switched, even in the middle of sending a line" with scenarios {
   with_two_shirts(() => {
     expect send("two", "CLE") == ""
-    _ = send("op", "OFF 2\n")
+    _ = send("op", "HOLD\nOFF 2\n")
     expect receive("two") == "ROTATION 3 off red\n"
     _ = send("op", "ON 2\n")
     expect receive("two") == "ROTATION 3 work red\n"
@@ -388,7 +413,7 @@ fn expect_two_is_replaceable() {
 test "a station that stops reading is dropped after 60 s, which frees its number" with scenarios {
   with_two_shirts(() => {
     // These notices are more than the 64 KB that a simulated connection holds.
-    _ = send("op", "OFF 2\nON 2\n".repeat(2000))
+    _ = send("op", "HOLD\n{"OFF 2\nON 2\n".repeat(2000)}TURN 3\n")
     wait(58s)
     expect last_words("rival", "STATION 2\n") == "ERR taken\n"
     expect link_of(2) == "connected"
@@ -406,7 +431,7 @@ test "a station that stops in the middle of a line is dropped after 60 s, whatev
     expect send("two", "CLEAR 3") == ""
     for _ in 0..3 {
       wait(19s)
-      _ = send("op", "OFF 2\nON 2\n")
+      _ = send("op", "HOLD\nOFF 2\nON 2\nTURN 3\n")
     }
 
     expect link_of(2) == "connected"

@@ -121,6 +121,8 @@ spec fn refusal_for(carousel: Carousel, role: Role, command: Command) -> Refusal
     :clear(_) if role is :operator => :not_allowed
     :load(_) | :unload(_) | :turn(_) | :hold | :switch(_, _) if role is :station(_) => :not_allowed
     :load(_) | :unload(_) if carousel.is_turn_requested => :turn_requested
+    :switch(station, false) if carousel.is_turn_requested and carousel.waits_for(station) =>
+      :turn_requested
     :load(_) if carousel.platens[dock] is not none => :occupied
     :unload(shirt) if carousel.platens[dock] != shirt => :not_at_dock
     :clear(rotation) | :turn(rotation) if rotation < carousel.rotation => :stale
@@ -162,9 +164,9 @@ pub fn Shop.run(edit self, role: Role, command: Command) {
       }
   }
 
-  // Only the operator's command for a station switches it.
+  // Only the operator's accepted command for a station switches it.
   claim every station: Station {
-    if role is :operator and command is :switch(named, is_on) and named == station {
+    if succeeds and role is :operator and command is :switch(named, is_on) and named == station {
       @carousel.is_on[station] == is_on
     } else {
       @carousel.is_on[station] == before.is_on[station]

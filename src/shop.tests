@@ -107,8 +107,13 @@ fn take_step(edit shop: Shop, edit model: Model, step: Step) {
       model.is_requested = false
     }
     :switch(station, is_on) => {
-      expect send(edit shop, :operator, "{if is_on { "ON" } else { "OFF" }} {station}") == "OK"
-      if is_on { model.off.swap_remove(station) } else { model.off.add(station) }
+      answer = send(edit shop, :operator, "{if is_on { "ON" } else { "OFF" }} {station}")
+      if not is_on and model.is_requested and model.duty(station) == "work" {
+        expect answer == "turn_requested"
+      } else {
+        expect answer == "OK"
+        if is_on { model.off.swap_remove(station) } else { model.off.add(station) }
+      }
     }
     :clear(station, when) => {
       expect send(edit shop, :station(station), "CLEAR {model.number(when)}") == model.answer(when)
