@@ -13,6 +13,7 @@
 7. A shirt comes or goes only at the dock, by an accepted `LOAD` or `UNLOAD` that names it, and never while a turn is pending.
 8. A station has at most one connection, and is shown as connected exactly while it has one. However that connection ends, its number is freed, and nobody else's place is.
 9. Switching a station off never turns the carousel.
+10. A refused command changes nothing, and an accepted one is applied once.
 
 ## Other rules
 - The operator asks for each turn. The carousel never turns unasked.

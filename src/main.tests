@@ -1,7 +1,7 @@
 // These tests run the real main on a simulated network and clock.
 import sim
 import tasks
-import server/scenarios { checkpoint, close, send_sigterm, wait, write_bytes }
+import server/scenarios { checkpoint, close, send_sigterm, start, wait, write_bytes }
 
 // Starts the server with an operator on the connection "op".
 fn with_server(scenario: fn()) {
@@ -150,6 +150,14 @@ test "the carousel turns on the last report, and skips the stations with no shir
       OK
 
       """
+  })
+}
+
+test "a restarted server is empty in rotation 1, and one TURN moves it one step" with scenarios {
+  with_two_shirts(() => {
+    start([])
+    expect send("new", "OPERATOR\n") == "OK\nROTATION 1 dock=- turn=held waiting=-\n"
+    expect send("new", "TURN 1\n") == "OK\nROTATION 2 dock=- turn=held waiting=-\n"
   })
 }
 

@@ -20,6 +20,8 @@ pub const options: listener.Options = listener.Options {
 
 // Changes the shop, and has every connection look at it again.
 fn change<R: Owned, E>(edit_shop: pure fn(edit Shop) -> R fails E) -> R fails E {
+  claim shared_state.change.calls.size == 1
+
   shared_state.change(Shared, (shop, tx) => {
     tx.wake_all(shop_changed)
     edit_shop(edit shop)
@@ -37,9 +39,11 @@ fn join(line: [u8]) -> Member {
   claim if protocol.parse_role(line) is not none { Shop.join called } else { fails :syntax }
   claim if succeeds { Shop.join(role: result.role) returned result.ticket }
   claim succeeds == (change returned _)
+  claim if succeeds { change.calls.size == 1 }
 
   role = protocol.parse_role(line) else fail Refusal.syntax
   ticket = change(shop => {
+    claim Shop.join.calls.size == 1
     claim shop.carousel == old shop.carousel
 
     shop.join(role)
@@ -60,10 +64,19 @@ fn leave(role: Role, ticket: Ticket) {
   })
 }
 
+// How many lines the connection has read since its first.
+spec fn lines_read() -> Int {
+  listener.Connection.read_line_or.calls.count(call => call.result is some(some(_)))
+}
+
 pub fn handle_connection(edit connection: listener.Connection) {
   // The server never speaks for a client: it acts only on the line that it has just read.
   claim before join(line) { last listener.Connection.read_line returned line }
   claim before run_line(_, line) { last listener.Connection.read_line_or returned some(line) }
+
+  // It acts on each line once.
+  claim join.calls.size <= 1
+  claim run_line.calls.size == lines_read()
 
   // A connection acts, and is sent notices, only in the role that it joined.
   claim before Shop.run(_, role, _) {
@@ -98,6 +111,8 @@ pub fn handle_connection(edit connection: listener.Connection) {
 fn serve(edit connection: listener.Connection, role: Role) {
   var told = ""
   loop {
+    invariant run_line.calls.size == lines_read()
+
     latest = notice(role)
     if latest != told { connection.send(latest) }
     told = latest
@@ -117,9 +132,13 @@ fn run_line(role: Role, line: [u8]) -> Text {
   claim if protocol.parse_command(line) is not none { Shop.run called } else { fails :syntax }
   claim if succeeds { Shop.run returned _ }
   claim succeeds == (change returned _)
+  claim change.calls.size <= 1
 
   command = protocol.parse_command(line) else fail Refusal.syntax
   change(shop => {
+    // This counts for each draft, since a change may discard its draft and start again.
+    claim Shop.run.calls.size == 1
+
     shop.run(role, command)
     if command is :status { "{views.status(shop)}OK\n" } else { "OK\n" }
   })

@@ -61,3 +61,8 @@ test "however cleanups repeat, the places taken are those of the open connection
     }
   }
 }
+
+// A claim can't count the calls of a function that's a parameter.
+test "a change makes its edit once" {
+  for ticket in 1..=3 { expect change(shop => shop.join(:operator)) == ticket }
+}
