@@ -1,4 +1,4 @@
-// carousel --port N
+// carousel --port N [--data DIR]
 //
 // Simulates a screen-printing carousel for its stations and its operator. README.md has the
 // protocol.
@@ -10,6 +10,7 @@ import shared_state
 import tasks
 import server/listener
 import ./carousel { Carousel }
+import ./record
 import ./shop { Shared, Shop }
 import ./talk
 
@@ -31,7 +32,8 @@ claim never uses Carousel.withdraw_request except [Shop.run]
 claim never uses Carousel.turn_if_ready except [Shop.run]
 
 data Options is cli.Cli {
-  port: net.Port,  // where to listen, on this machine
+  port: net.Port,   // where to listen, on this machine
+  data: cli.File?,  // a folder that keeps the rotation numbers going across restarts
 }
 
 // The exit code is 2 for a bad option, and 1 for any other failure.
@@ -40,6 +42,7 @@ fn main() { run_server(talk.options) }
 // The limits are a parameter so that a test can fill the server with a few connections.
 fn run_server(limits: listener.Options) {
   options = cli.read<Options>("carousel")
+  _record = options.data.map(folder => record.open(folder.path()))
   with Shared = shop.new() {
     // Nobody signs in, so only this machine may connect.
     has_listened = listener.serve(
