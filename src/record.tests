@@ -1,5 +1,5 @@
 // These tests run the real main with --data, on a simulated disk.
-import server/scenarios { checkpoint, write_bytes }
+import server/scenarios { checkpoint, kill, start, write_bytes }
 import ./main
 
 with scenarios
@@ -32,5 +32,31 @@ test "an ordinary file can't be the folder" {
   scenarios.run(main.main, autostart: false, files: [("notes", "keep this")], () => {
     expect_refusal(each("notes", "notes/data"), "notes")
     expect scenarios.read_file("notes") == "keep this"
+  })
+}
+
+// Joins as an operator, and returns the rotation that a server which has just started is in.
+fn join_fresh_run(connection: Str) -> Int {
+  reply = send(connection, "OPERATOR\n")
+  rotation = reply.trim_prefix("OK\nROTATION ").cut(' ').0.to_int() else panic("got {reply}")
+  expect reply == "OK\nROTATION {rotation} dock=- turn=held waiting=-\n"
+  rotation
+}
+
+test "a report from before a restart is stale" {
+  with_data(() => {
+    expect join_fresh_run("op") == 1
+    _ = send("op", "LOAD red\nOFF 5\nTURN 1\n")
+    expect send("one", "STATION 1\nCLEAR 2\n").ends_with("OK\nROTATION 2 clear red\n")
+    kill()
+    start([])
+
+    first = join_fresh_run("op-2")
+    expect send("op-2", "STATUS\n").contains("STATION 5 skip - disconnected\n")
+    _ = send("op-2", "LOAD blue\nTURN {first}\nTURN {first + 1}\n")
+    expect send("one-2", "STATION 1\nCLEAR 2\n")
+      == "OK\nROTATION {first + 1} work blue\nERR stale\n"
+    expect send("op-2", "") == "ROTATION {first + 1} dock=- turn=requested waiting=1\n"
+    expect 3 <= first <= 1002
   })
 }
