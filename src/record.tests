@@ -1,5 +1,5 @@
 // These tests run the real main with --data, on a simulated disk.
-import server/scenarios { checkpoint, kill, start, write_bytes }
+import server/scenarios { checkpoint, kill, power_loss, send_sigterm, start, write_bytes }
 import ./main
 
 with scenarios
@@ -58,5 +58,58 @@ test "a report from before a restart is stale" {
       == "OK\nROTATION {first + 1} work blue\nERR stale\n"
     expect send("op-2", "") == "ROTATION {first + 1} dock=- turn=requested waiting=1\n"
     expect 3 <= first <= 1002
+  })
+}
+
+// ## However a run ends
+
+// Sends a TURN for each of these rotations, and returns the last rotation that the operator is
+// told.
+fn turn(connection: Str, from: Int, count: Int) -> Int {
+  arrived = send(connection, List.filled_by(count, i => "TURN {from + i}\n").join(""))
+  notices = arrived.lines().filter_map(line => line.strip_prefix("ROTATION "))
+  notices.filter_map(notice => notice.cut(' ').0.to_int()).max() else from
+}
+
+// Checks a run that has just started against the last rotation that a client was told before it,
+// and returns its first. The clients' names begin with `name`.
+fn expect_to_follow(name: Str, told: Int) -> Int {
+  first = join_fresh_run(name)
+  expect told < first <= told + 1000
+  expect send("{name}-one", "STATION 1\nCLEAR {told}\n").ends_with("ERR stale\n")
+  first
+}
+
+type Ending = killed | power_cut | stopped
+type Turns = Int where 0 <= it <= 250
+type Runs = List<(Turns, Ending)> where it.size <= 5
+
+fn restart_after(ending: Ending) {
+  match ending {
+    :killed => kill()
+    :power_cut => power_loss()
+    :stopped => send_sigterm()
+  }
+
+  start([])
+}
+
+test "each run starts above all that was told before, by at most 1,000" (runs: Runs) {
+  with_data(() => {
+    var first = join_fresh_run("op-0")
+    for at, (turns, ending) in runs {
+      expect turn("op-{at}", first, turns) == first + turns
+      restart_after(ending)
+      first = expect_to_follow("op-{at + 1}", first + turns)
+    }
+  })
+}
+
+test "no number comes again after a crash or a disk fault in the middle of a run" {
+  with_data(() => {
+    first = join_fresh_run("op")
+    told = simulate(() => turn("op", first, 250))
+    restart_after(:power_cut)
+    _ = expect_to_follow("next", told)
   })
 }
