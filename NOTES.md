@@ -1,7 +1,7 @@
 # Notes
 
 ## Open questions about the spec
-- **Should rotation numbers go on across a restart?** They start again at 1, with an empty carousel, so a station that reconnects has to wait for its notice before it reports. It can't tell a crash from a lost connection, though. If the new run has reached the rotation that it last worked in, it may repeat its `CLEAR`, and the carousel takes a new shirt past it unprinted. Starting each run at a number taken from the clock would prevent that, but make the numbers long to type.
+None.
 
 ## Rules that must always hold
 1. The carousel never turns while a station that is on has a shirt in front of it and hasn't reported clear for this rotation.
@@ -14,6 +14,7 @@
 8. A station has at most one connection, and is shown as connected exactly while it has one. However that connection ends, its number is freed, and nobody else's place is.
 9. Switching a station off never turns the carousel.
 10. A refused command changes nothing, and an accepted one is applied once.
+11. With `--data`, a report from an earlier run never counts, however that run ended. No client is told a rotation, and no command is run in one, until the record on disk is above it.
 
 ## Other rules
 - The operator asks for each turn. The carousel never turns unasked.
@@ -31,3 +32,6 @@
 - If several reasons for a refusal apply, `syntax` comes first, then `not_allowed`, then `turn_requested`.
 - A line that a disconnect cuts short is discarded.
 - A station's number is freed when the server notices the disconnect, so one that reconnects at once may get `ERR taken`, and has to try again.
+- With `--data`, the server reserves numbers up to 100 ahead, and a restart skips what's left of them. A start that fails before it listens uses none.
+- Lines wait while the record is being saved, which is at the start and about every 100 turns. If the disk hangs, so do they.
+- The record is the file `next-rotation`. A folder without it counts as new and starts at 1, so before you delete it or restore an old copy, restart every station.

@@ -5,9 +5,13 @@ A TCP line server that simulates a screen-printing carousel. It turns only when 
 The carousel has six platens. One stands at the dock, where the operator loads and unloads, and the others at stations 1 to 5. A turn moves each platen one step: dock → 1 → 2 → 3 → 4 → 5 → dock.
 
     stet build
-    tmp/main --port 7000
+    tmp/main --port 7000 --data data
 
-Nobody signs in, so it listens on 127.0.0.1 only. Nothing is saved: it starts in rotation 1, empty, with every station on.
+Nobody signs in, so it listens on 127.0.0.1 only. Each run starts empty, with every station on, no reports and no turn pending.
+
+With `--data DIR`, rotation numbers go on across restarts, so a report from an earlier run is stale. The server makes the folder if it's missing. The first run starts at 1. Each later one starts above every rotation that a client was told before, however that run ended, and at most 1,000 above the rotation that the last run reached. Without the option, nothing is saved and every run starts at 1.
+
+If the folder can't be read or written, its record is damaged or another server has it, the server says so on standard error and exits with 1 without listening. If it can't save its record later, it stops with 1.
 
 ## Try it
 Connect from two terminals, with `nc 127.0.0.1 7000` or the like. You type the lines marked `>`.
@@ -62,9 +66,9 @@ A client is also sent a notice when it joins, and whenever that notice changes. 
 
 To get past a station that has died, the operator sends `HOLD` and `OFF n`, looks to see that it's out of the way, and asks for the turn again.
 
-A station should start work only on a `work` notice, and only once in a rotation. It can get the same notice again, after reconnecting or being switched back on. If it has already done that work, it just sends `CLEAR` again.
+A station should start work only on a `work` notice, and only once in a rotation. It can get the same notice again, after reconnecting or being switched back on. If it has already done that work, it just sends `CLEAR` again. Repeating a `CLEAR` is safe across a restart only with `--data`. Without it the numbers come again, and the repeat could let a new shirt pass unprinted.
 
-The server closes a connection whose first line it refuses. It gives no reason to a client that has stopped reading, speaks HTTP or TLS, or runs out of memory. Otherwise it says why it's closing, with `BYE shutdown`, `BYE full`, `BYE idle` or `BYE too_long`.
+The server closes a connection whose first line it refuses. It gives no reason to a client that has stopped reading, speaks HTTP or TLS, or runs out of memory, or when it stops because it can't save its record. Otherwise it says why it's closing, with `BYE shutdown`, `BYE full`, `BYE idle` or `BYE too_long`.
 
 ## What's proved
 **The carousel,** for every sequence of commands (src/shop.stet and src/carousel.stet):
@@ -84,7 +88,7 @@ The server closes a connection whose first line it refuses. It gives no reason t
 
 **The lines** (src/protocol.stet, src/views.stet and src/talk.stet):
 - A line is read as a role or a command exactly when its words spell that one, and that's the one that is run. The server joins or runs nothing but the line that it has just read from that connection.
-- Each line that is read is acted on once. A command that parses makes one change to the shared state, which runs it once.
+- Each line that is read is acted on once, or not at all if its connection is cut off while it waits for the record to be saved. A command that parses makes one change to the shared state, which runs it once.
 - For any state, the text of each notice and of the `CAROUSEL` and `STATION` lines is as described above. The operator's list has just the stations that the carousel would wait for, and marks just those of them that are disconnected.
 - A station's duty is `work` exactly when the carousel would wait for it, and `off` exactly when it's switched off. Otherwise it's `skip` if the platen is empty, and `clear` if it isn't.
 - No label can pass for `-`, or for another word or line.

@@ -73,7 +73,7 @@ pub spec fn is_one_step_on(before: Carousel, after: Carousel) -> Bool {
   }
 }
 
-pub fn Carousel.new() -> Carousel { Carousel {} }
+pub fn Carousel.new(first: Rotation = 1) -> Carousel { Carousel { rotation: first } }
 
 // ## The dock
 

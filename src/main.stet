@@ -14,10 +14,10 @@ import ./record
 import ./shop { Shared, Shop }
 import ./talk
 
-// The shop only changes when a connection joins, leaves or runs a line.
+// The shop only changes when a connection joins, leaves or runs a line, or numbers are reserved.
 claim never uses shared_state.change except [talk.change]
-claim never uses talk.change except [talk.join, talk.leave, talk.run_line]
-claim never uses talk.change except [talk.handle_connection]
+claim never uses talk.change except [talk.join, talk.leave, talk.run_line, talk.reserve_numbers]
+claim never uses talk.change except [talk.handle_connection, talk.reserve_numbers]
 claim never uses Shop.join except [talk.join]
 claim never uses Shop.leave except [talk.leave]
 claim never uses Shop.run except [talk.run_line]
@@ -42,8 +42,8 @@ fn main() { run_server(talk.options) }
 // The limits are a parameter so that a test can fill the server with a few connections.
 fn run_server(limits: listener.Options) {
   options = cli.read<Options>("carousel")
-  _record = options.data.map(folder => record.open(folder.path()))
-  with Shared = shop.new() {
+  kept = options.data.map(folder => record.open(folder.path()))
+  with Shared = shop.new(kept?.first) {
     // Nobody signs in, so only this machine may connect.
     has_listened = listener.serve(
       "127.0.0.1",
@@ -52,6 +52,7 @@ fn run_server(limits: listener.Options) {
       port => Console.line("listening on 127.0.0.1:{port}"),
       connection => talk.handle_connection(edit connection),
       talk.send_goodbye,
+      background: () => if kept is some(opened) { talk.reserve_numbers(opened) },
     )
     if not has_listened { tasks.quit(1) }
   }

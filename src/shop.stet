@@ -17,6 +17,8 @@ pub type Shop {
   station_tickets: [Ticket?; platen_count] = [none; platen_count],  // by station
   operator_tickets: Set<Ticket> = Set(),
   next_ticket: Ticket = 1,
+  // With --data, the rotation where the next run would start. This run has to stay below it.
+  next_run: Rotation? = none,
 }
   // A turn that was asked for is never left waiting for nobody.
   claim not @carousel.is_ready()
@@ -48,13 +50,25 @@ spec fn Shop.connections(self, role: Role) -> Int {
   }
 }
 
-fn Shop.new() -> Shop {
+fn Shop.new(recorded: Rotation?) -> Shop {
   claim every role: Role { result.connections(role) == 0 }
 
-  Shop {}
+  Shop { carousel: Carousel.new(recorded else 1), next_run: recorded }
 }
 
-pub fn new() -> SharedState<Shop> { shared_state.new(Shop.new()) }
+// `recorded` is where the record says to start, or none without --data.
+pub fn new(recorded: Rotation? = none) -> SharedState<Shop> { shared_state.new(Shop.new(recorded)) }
+
+// Whether this rotation and the one after it are both this run's to use.
+pub fn Shop.has_spare_number(self) -> Bool {
+  if @next_run is some(next_run) { @carousel.rotation < next_run - 1 } else { true }
+}
+
+pub fn Shop.set_next_run(edit self, next_run: Rotation) { @next_run = next_run }
+
+fn Shop.assert_spare_number(self) {
+  if not @has_spare_number() { panic("each line waits for a spare number") }
+}
 
 pub fn Shop.is_connected(self, station: Station) -> Bool {
   claim result == (@connections(:station(station)) > 0)
@@ -80,6 +94,7 @@ pub fn Shop.join(edit self, role: Role) -> Ticket {
     if (old self).holds(other, ticket) { @holds(other, ticket) }
   }
 
+  @assert_spare_number()
   ticket = @next_ticket
   match role {
     :operator if @operator_tickets.size < max_operators => @operator_tickets.add(ticket)
@@ -213,6 +228,7 @@ pub fn Shop.run(edit self, role: Role, command: Command) {
   claim if refusal_for(before, role, command) is some(reason) { fails reason } else { succeeds }
   claim if fails { self == old self }
 
+  @assert_spare_number()
   match (role, command) {
     (_, :status) => {}
     (:operator, :load(shirt)) => @carousel.load(shirt)

@@ -1,9 +1,11 @@
-// Handles one connection: it runs each line, and tells the client when its view changes.
+// Handles one connection: it runs each line, and tells the client when its view changes. With
+// --data, one more task reserves the rotation numbers that those lines use.
 import net
 import shared_state
 import tasks
 import server/listener
 import ./protocol { Role }
+import ./record { Record }
 import ./refusal { Refusal }
 import ./shop { Shared, Shop, Ticket }
 import ./views
@@ -74,9 +76,10 @@ pub fn handle_connection(edit connection: listener.Connection) {
   claim before join(line) { last listener.Connection.read_line returned line }
   claim before run_line(_, line) { last listener.Connection.read_line_or returned some(line) }
 
-  // It acts on each line once.
+  // It acts on each line once, unless it's cut off while that line waits for the disk.
   claim join.calls.size <= 1
-  claim run_line.calls.size == lines_read()
+  claim run_line.calls.size <= lines_read()
+  claim if wait_for_spare_number never failed { run_line.calls.size == lines_read() }
 
   // A connection acts, and is sent notices, only in the role that it joined.
   claim before Shop.run(_, role, _) {
@@ -95,6 +98,7 @@ pub fn handle_connection(edit connection: listener.Connection) {
 
   connection.mark_idle()  // A shutdown doesn't wait for a connection that is between requests.
   first_line = connection.read_line(max_line_size)
+  wait_for_spare_number(edit connection)
 
   // A bad first line closes the connection, since the client may be speaking some other protocol.
   member = join(first_line) catch reason { return connection.send(error_line(reason)) }
@@ -120,6 +124,7 @@ fn serve(edit connection: listener.Connection, role: Role) {
     connection.mark_idle()
     line =
       connection.read_line_or(max_line_size, shop_changed, () => notice(role) != told) else continue
+    wait_for_spare_number(edit connection)
     connection.send(run_line(role, line) catch reason { error_line(reason) })
   }
 }
@@ -142,6 +147,34 @@ fn run_line(role: Role, line: [u8]) -> Text {
     shop.run(role, command)
     if command is :status { "{views.status(shop)}OK\n" } else { "OK\n" }
   })
+}
+
+fn has_spare_number() -> Bool { shared_state.read(Shared, shop => shop.has_spare_number()) }
+
+// Any line might turn the carousel, so it waits until the next number has been reserved. Nothing
+// may wait between this and the line's change, or another connection could use that number.
+fn wait_for_spare_number(edit connection: listener.Connection) {
+  if has_spare_number() { return }
+  connection.flush()
+  if not shop_changed.wait_until(forever, has_spare_number) { fail listener.EndReason.aborted }
+}
+
+// Runs beside the connections, until the server shuts down.
+pub fn reserve_numbers(record: Record) {
+  while shop_changed.wait_until(forever, () => not has_spare_number()) {
+    rotation = shared_state.read(Shared, shop => shop.carousel.rotation)
+    next_run = record.reserve(rotation) catch e {
+      if tasks.is_canceled() { return }
+      Log.line("stopping, since the record can't be saved: {e}")
+      tasks.quit(1)
+    }
+
+    change(shop => {
+      claim shop.carousel == old shop.carousel
+
+      shop.set_next_run(next_run)
+    })
+  }
 }
 
 // The listener calls this whenever a connection ends, unless handle_connection returned normally.
