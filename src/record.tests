@@ -1,5 +1,8 @@
 // These tests run the real main with --data, on a simulated disk.
-import server/scenarios { checkpoint, kill, power_loss, send_sigterm, start, write_bytes }
+import tasks
+import server/scenarios {
+  checkpoint, kill, power_loss, send_sigterm, set_disk_fault, start, wait, write_bytes,
+}
 import ./main
 
 with scenarios
@@ -17,7 +20,7 @@ fn send(connection: Str, text: Str) -> Text {
 fn expect_refusal(folder: Str, reason: Str) {
   ended = scenarios.run_command("--port 8091 --data {folder}")
   expect ended.exit_code == 1 and ended.stdout == ""
-  expect ended.stderr.contains(reason)
+  expect ended.stderr != "" and ended.stderr.contains(reason)
 }
 
 test "a second server can't have the folder, and leaves the first alone" {
@@ -111,5 +114,110 @@ test "no number comes again after a crash or a disk fault in the middle of a run
     told = simulate(() => turn("op", first, 250))
     restart_after(:power_cut)
     _ = expect_to_follow("next", told)
+  })
+}
+
+test "operators who race to turn never get ahead of a slow disk" {
+  with_data(() => {
+    for i in 0..3 { _ = join_fresh_run("op-{i}") }
+    set_disk_fault(:slow(20ms))
+    told = simulate(only: [], () => tasks.map_index(3, i => turn("op-{i}", 1, 210)))
+    expect turn("op-0", 211, 1) == 212
+    restart_after(:power_cut)
+    _ = expect_to_follow("next", max(told.max() else 1, 212))
+  })
+}
+
+test "a client that joins is told nothing until the run's first number is saved" {
+  with_data(() => {
+    send_sigterm()
+    set_disk_fault(:slow(2s))
+    start([])
+    expect send("op", "OPERATOR\n") == ""
+    wait(20s)
+    expect send("op", "") == "OK\nROTATION 101 dock=- turn=held waiting=-\n"
+  })
+}
+
+test "a shutdown in the middle of a save is clean" {
+  with_data(() => {
+    told = turn("op", join_fresh_run("op"), 98)
+    set_disk_fault(:slow(1s))
+    expect turn("op", told, 1) == 100
+    since = checkpoint()
+    send_sigterm()
+    expect since.exit_codes() == [0]
+
+    set_disk_fault(:ok)
+    start([])
+    _ = expect_to_follow("next", 100)
+  })
+}
+
+// ## When the record can't be kept
+
+test "a server that can't save its record stops, and its numbers don't come again" {
+  with_data(() => {
+    first = join_fresh_run("op")
+    since = checkpoint()
+    set_disk_fault(each(:full, :error))
+    told = turn("op", first, 1000)
+    expect since.exit_codes() == [1] and since.was_logged("the record can't be saved")
+
+    set_disk_fault(:ok)
+    start([])
+    _ = expect_to_follow("next", told)
+  })
+}
+
+test "a server doesn't listen if it can't write to the folder" {
+  with_data(() => {
+    _ = join_fresh_run("op")
+    send_sigterm()
+    set_disk_fault(each(:full, :error))
+    expect_refusal(each("shop/data", "new"), "")
+  })
+}
+
+test "a server doesn't listen if its record is damaged, and leaves it as it is" {
+  damaged = each("", "101\n", "1 {encode(101).trim_prefix("101 ")}", "junk".repeat(100))
+  scenarios.run(main.main, autostart: false, files: [("data/next-rotation", damaged)], () => {
+    expect_refusal("data", "data/next-rotation")
+    expect scenarios.read_file("data/next-rotation") == damaged
+  })
+}
+
+test "a record that can't be read isn't taken for a new folder" {
+  scenarios.run(main.main, autostart: false, files: [("data/next-rotation/inside", "")], () => {
+    expect_refusal("data", "data/next-rotation")
+  })
+}
+
+// Folders that are in use have to open in later versions.
+expect decode("101 5470607c\n") == 101
+
+test "a record reads back, but not if it's cut short, added to or has a wrong byte" (
+  next_run: Rotation,
+  wrong: u8,
+) {
+  whole = encode(next_run).into_bytes()
+  expect decode(whole) == next_run
+  expect decode(whole + [wrong]) is none
+  for at, byte in whole {
+    expect decode(whole[..at]) is none
+    if byte != wrong {
+      expect decode(concat([whole[..at], [wrong], whole[at + 1..]])) is none
+    }
+  }
+}
+
+test "servers that fail to listen use up no numbers" {
+  with_data(() => {
+    for _ in 0..3 {
+      expect scenarios.run_command("--port 8090 --data other").exit_code == 1
+    }
+
+    start(["--port", "8090", "--data", "other"])
+    expect join_fresh_run("op") == 1
   })
 }
