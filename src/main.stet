@@ -21,6 +21,11 @@ claim never uses talk.change except [talk.handle_connection, talk.reserve_number
 claim never uses Shop.join except [talk.join]
 claim never uses Shop.leave except [talk.leave]
 claim never uses Shop.run except [talk.run_line]
+claim never uses Shop.set_next_run except [talk.reserve_numbers]
+
+// Once the folder is open, only the task that reserves numbers writes to it.
+claim never uses files except [record.open, record.Record.reserve]
+claim never uses record.Record.reserve except [talk.reserve_numbers]
 
 // Only Shop.run works the carousel, so its claims cover every use. List a new method here too.
 claim never uses Carousel.load except [Shop.run]

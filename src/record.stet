@@ -37,6 +37,13 @@ fn decode(contents: [u8]) -> Rotation? {
 }
 
 pub fn open(folder: Path) -> Record {
+  // It starts where the record says, which it reads once no other server can change it.
+  claim before io.exists(_) { io.lock returned _ }
+  claim if succeeds {
+    (io.exists returned false and result.first == 1)
+      or any io.read(_, _) returned contents { contents == encode(result.first) }
+  }
+
   io.make_folders(folder)
   lock = io.lock("{folder}/", 0s) catch io.Error { reason: :busy, .. } {
     fail Unusable.in_use(folder.display())
@@ -59,6 +66,12 @@ pub fn open(folder: Path) -> Record {
 // Reserves this rotation and some after it, and returns the first that's left for the next run.
 // Only one task may call this, since of two saves at once the lower could land last.
 pub fn Record.reserve(self, rotation: Rotation) -> Rotation {
+  claim if succeeds {
+    rotation < result <= rotation + 1000 and any io.save(path, saved, durable) returned _ {
+      path == @path and saved == encode(result) and durable
+    }
+  }
+
   next_run = rotation.checked_add(block_size) else panic("no shop makes 2^63 turns")
   io.save(@path, encode(next_run))
   next_run

@@ -33,6 +33,12 @@ pub type Shop {
     if @holds(role, ticket) { ticket < @next_ticket }
   }
   claim every method { @next_ticket >= old @next_ticket }
+  // No client can give this run more numbers.
+  claim every method except [set_next_run] { @next_run == old @next_run }
+
+spec fn Shop.is_below_next_run(self) -> Bool {
+  if @next_run is some(next_run) { @carousel.rotation < next_run } else { true }
+}
 
 // Whether the connection with this ticket has a place in this role.
 spec fn Shop.holds(self, role: Role, ticket: Ticket) -> Bool {
@@ -52,6 +58,13 @@ spec fn Shop.connections(self, role: Role) -> Int {
 
 fn Shop.new(recorded: Rotation?) -> Shop {
   claim every role: Role { result.connections(role) == 0 }
+
+  // Only the numbering goes on from an earlier run, and none of it is reserved yet.
+  spec start = result.carousel
+  claim start.rotation == (recorded else 1) and result.next_run == recorded
+  claim not start.is_turn_requested and every place in 0..platen_count {
+    start.platens[place] is none and start.is_on[place] and start.reported[place] is none
+  }
 
   Shop { carousel: Carousel.new(recorded else 1), next_run: recorded }
 }
@@ -93,6 +106,9 @@ pub fn Shop.join(edit self, role: Role) -> Ticket {
   claim every other: Role, ticket: Ticket {
     if (old self).holds(other, ticket) { @holds(other, ticket) }
   }
+
+  // Nobody is let in, to be told the rotation, while another run could use that number.
+  claim @is_below_next_run()
 
   @assert_spare_number()
   ticket = @next_ticket
@@ -227,6 +243,9 @@ pub fn Shop.run(edit self, role: Role, command: Command) {
   // **Refusals.** A command is refused only for its documented reason, and then changes nothing.
   claim if refusal_for(before, role, command) is some(reason) { fails reason } else { succeeds }
   claim if fails { self == old self }
+
+  // **Restarts.** No command is run in a rotation that the next run could use, or turns to one.
+  claim @is_below_next_run()
 
   @assert_spare_number()
   match (role, command) {

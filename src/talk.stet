@@ -161,6 +161,9 @@ fn wait_for_spare_number(edit connection: listener.Connection) {
 
 // Runs beside the connections, until the server shuts down.
 pub fn reserve_numbers(record: Record) {
+  // The shop only gets numbers that have been saved.
+  claim before Shop.set_next_run(_, next_run) { last Record.reserve returned next_run }
+
   while shop_changed.wait_until(forever, () => not has_spare_number()) {
     rotation = shared_state.read(Shared, shop => shop.carousel.rotation)
     next_run = record.reserve(rotation) catch e {
