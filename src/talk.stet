@@ -164,6 +164,11 @@ pub fn reserve_numbers(record: Record) {
   // The shop only gets numbers that have been saved.
   claim before Shop.set_next_run(_, next_run) { last Record.reserve returned next_run }
 
+  // This task may change the shop, but never speaks for a client.
+  claim never uses Shop.join
+  claim never uses Shop.leave
+  claim never uses Shop.run
+
   while shop_changed.wait_until(forever, () => not has_spare_number()) {
     rotation = shared_state.read(Shared, shop => shop.carousel.rotation)
     next_run = record.reserve(rotation) catch e {
