@@ -32,6 +32,6 @@ None.
 - If several reasons for a refusal apply, `syntax` comes first, then `not_allowed`, then `turn_requested`.
 - A line that a disconnect cuts short is discarded.
 - A station's number is freed when the server notices the disconnect, so one that reconnects at once may get `ERR taken`, and has to try again.
-- With `--data`, the server reserves numbers up to 100 ahead, and a restart skips what's left of them. A start that fails before it listens uses none.
+- With `--data`, the server reserves numbers 100 at a time, and a restart skips what's left of them. A start that fails before it listens uses none.
 - Lines wait while the record is being saved, which is at the start and about every 100 turns. If the disk hangs, so do they.
 - The record is the file `next-rotation`. A folder without it counts as new and starts at 1, so before you delete it or restore an old copy, restart every station.

@@ -88,24 +88,31 @@ The server closes a connection whose first line it refuses. It gives no reason t
 
 **The lines** (src/protocol.stet, src/views.stet and src/talk.stet):
 - A line is read as a role or a command exactly when its words spell that one, and that's the one that is run. The server joins or runs nothing but the line that it has just read from that connection.
-- Each line that is read is acted on once, or not at all if its connection is cut off while it waits for the record to be saved. A command that parses makes one change to the shared state, which runs it once.
+- A connection joins at most once. Each later line that is read is acted on once, or not at all if its connection is cut off while it waits for the record to be saved. A command that parses makes one change to the shared state, which runs it once.
 - For any state, the text of each notice and of the `CAROUSEL` and `STATION` lines is as described above. The operator's list has just the stations that the carousel would wait for, and marks just those of them that are disconnected.
 - A station's duty is `work` exactly when the carousel would wait for it, and `off` exactly when it's switched off. Otherwise it's `skip` if the platen is empty, and `clear` if it isn't.
 - No label can pass for `-`, or for another word or line.
 
-The compiler checks that only joining, leaving and running a line change the shared state, and that only `Shop.run` calls the methods that work the carousel. No index or conversion in the server's own code can fail.
+**Restarts** (src/record.stet, src/shop.stet and src/talk.stet):
+- A new shop is empty, with every station on, no reports and no turn pending. It's in the rotation that it's given, or 1, and opening a folder gives the rotation in its record, or 1 if it has none.
+- The shop's limit on rotations only changes to a number that has just been saved in the record. That number is above the rotation that it was saved for, by at most 1,000.
+
+The compiler checks that only joining, leaving, running a line and reserving numbers change the shared state, that only `Shop.run` calls the methods that work the carousel, and that only opening the folder and reserving numbers use files. No index or conversion in the server's own code can fail.
 
 **Where the proofs stop.** They cover what a line does once it has been read, and the text of a notice. They don't show that every line gets read, or that a reply or a notice is ever sent. They take it on trust that Stet's libraries commit each change to the shared state whole, and one at a time. The carousel's claims are about its methods and `Shop.run`, so a new function in src/shop.stet or src/carousel.stet that writes its fields would need claims of its own. They don't cover a connection that is ended by a panic or by its limit on memory or processor time. A cleanup frees its place then, which is tested for the memory limit.
 
 ## What's checked at run time
-Only that the rotation's number and the count of joins don't overflow.
+- With `--data`, every join and command checks that its rotation and the next are below the shop's limit. A line waits until they are, so this should never fail. Given that check, it's proved that none ends at or above the limit.
+- The rotation's number and the count of joins don't overflow.
 
 ## What's only tested
-- Which labels are allowed, the limit of 256 bytes on a line, the carousel's starting state, and the words `OK`, `ERR` and `BYE` with their reasons.
+- Which labels are allowed, the limit of 256 bytes on a line, and the words `OK`, `ERR` and `BYE` with their reasons.
 - That `talk.change`, which every change goes through, makes the edit that it's given just once.
 - That replies arrive in order, and that each client gets its latest notice, through generated sessions, races, disconnects, slow readers and shutdown, on a simulated network.
 - That a connection is dropped after 60 s if it goes silent before it joins or in the middle of a line, or if it stops reading. When a station is dropped, the operator is told, the carousel still waits, and another connection can take its number.
 - That a full server says `BYE full` to a newcomer and keeps its quiet clients, but makes room by closing a connection that hasn't joined. These tests give it room for three connections. The real number depends on the machine's limits on open files and memory.
+- That those parts add up across restarts: each run starts above all that was told before, by at most 1,000, and an earlier report is stale. The simulated runs end in kills, power cuts and shutdowns, and meet slow, full and failing disks. The built server is also killed after 2,500 turns, and has its folder removed.
+- That the server exits with 1 if another has its folder, or its record is damaged or can't be read or saved.
 - A shift of 5,000 shirts on real sockets, with five stations and 100 operators.
 
 Commands, refusals and notices are also compared with a plain model, in case a claim is wrong.
