@@ -1,35 +1,39 @@
 # Notes
 
 ## Open questions about the spec
-None.
+1. Should a `CLEAR` say whether the station did any work? If a station that was told `off` sends one, and the operator's `ON` gets there just before it, its duty by then is `work`. So the step is done, as the ticket says, though the shirt wasn't touched. README.md tells stations not to send such a report.
+2. Should there be a way to spoil a shirt after it has moved on? A `SPOIL` that follows the `CLEAR` which released the turn is stale, as the ticket says, so that shirt can still be shown as done.
 
 ## Rules that must always hold
-1. The carousel never turns while a station that is on has a shirt in front of it and hasn't reported clear for this rotation.
+1. The carousel never turns while a station that is on has a shirt in front of it and hasn't reported for this rotation, whether its duty is `work` or `pass`. A report is a `CLEAR` or a `SPOIL`.
 2. A report counts only for the station that sent it, and only for the rotation that it names while that rotation is the current one. A late, repeated or early report never counts toward another turn.
 3. A turn that was asked for is never held up by a station that is off, faces an empty platen or has reported.
 4. A disconnect never lets the carousel turn, and the operator can always see who is holding it up.
 5. No shirt is lost, doubled or put out of order. A turn moves each one a single step, and adds one to the rotation's number.
-6. A station is told the current rotation and what is in front of it, and is told to work exactly when the carousel would wait for it.
-7. A shirt comes or goes only at the dock, by an accepted `LOAD` or `UNLOAD` that names it, and never while a turn is pending.
+6. A station is told the current rotation and what is in front of it, and is told `work` or `pass` exactly when the carousel would wait for it. It's never told to work on a shirt that is spoiled, finished or due elsewhere first.
+7. A shirt comes or goes only at the dock, by an accepted `LOAD`, `UNLOAD` or `PULL` that names it, and never while a turn is pending.
 8. A station has at most one connection, and is shown as connected exactly while it has one. However that connection ends, its number is freed, and nobody else's place is.
 9. Switching a station off never turns the carousel.
 10. A refused command changes nothing, and an accepted one is applied once.
 11. With `--data`, a report from an earlier run never counts, however that run ended. No client is told a rotation, and no command is run in one, until the record on disk is above it.
+12. A shirt is shown as done only if it isn't spoiled, and each step of its route was reported with `CLEAR`, in order, by that step's station, while its duty was `work` on that very shirt. One visit does one step at most.
+13. An accepted `SPOIL` spoils the shirt in front of its station, and no other. Nothing undoes that.
+14. `UNLOAD` never takes a shirt that is spoiled or has steps left. `PULL` takes it whatever its state.
 
 ## Other rules
 - The operator asks for each turn. The carousel never turns unasked.
 - A report stands for the rest of its rotation, even after its station disconnects.
 - There is no command to throw out a station that has hung, since its replacement could report clear while it's still in the way. It keeps its number until its connection ends.
-- While a turn is pending, `OFF` is refused for a station whose duty is `work`, whether or not it's connected, and even if the turn is waiting for others too.
-- A shirt that isn't unloaded goes round again, and each station works on it again. Two shirts may have the same label, and a late or repeated `UNLOAD` can't tell them apart.
-- A repeated `CLEAR` or `TURN` for the current rotation gets `OK`, and changes nothing.
-- A station that is off or faces an empty platen may still report. If it's switched on later in that rotation, its report stands.
+- While a turn is pending, `OFF` is refused for a station whose duty is `work` or `pass`, whether or not it's connected, and even if the turn is waiting for others too.
+- A shirt that isn't unloaded goes round again, and if it has no route and isn't spoiled, each station works on it again. Two shirts may have the same label. Each has its own progress, but a late or repeated `UNLOAD` or `PULL` can't tell them apart.
+- A repeated `CLEAR`, `SPOIL` or `TURN` for the current rotation gets `OK`, and changes nothing.
+- A station that is off or faces an empty platen may still report. If it's switched on later in that rotation, its report stands, so it can't do a step until the shirt comes round again.
 - A station that is switched on with a shirt in front of it is needed at once, even if a turn is already pending.
 - Operators share one request to turn. Any of them can withdraw it, and it stands if the one who made it disconnects.
 - A notice describes the present. A client that falls behind may miss some, but always gets the latest.
 - A client that has joined may stay silent for ever. It's dropped if it stops for 60 s in the middle of a line, or reads nothing for 60 s once its connection has backed up. One that hasn't joined is dropped after 60 s of silence.
 - When the server has no room for another connection, it closes one that hasn't joined within 5 s (or sooner, in a flood), or else turns the newcomer away. Either gets `BYE full`.
-- If several reasons for a refusal apply, `syntax` comes first, then `not_allowed`, then `turn_requested`.
+- If several reasons for a refusal apply, `syntax` comes first, then `not_allowed`, then `turn_requested`. For `UNLOAD`, `not_at_dock` is next, then `spoiled`, then `unfinished`.
 - A line that a disconnect cuts short is discarded.
 - A station's number is freed when the server notices the disconnect, so one that reconnects at once may get `ERR taken`, and has to try again.
 - With `--data`, the server reserves numbers 100 at a time, and a restart skips what's left of them. A start that fails before it listens uses none.
