@@ -13,7 +13,7 @@ pub type Station = Int where 1 <= it < platen_count
 pub const stations: [Station; platen_count - 1] = [1, 2, 3, 4, 5]
 
 // A shirt is known by the label that the operator gave it.
-pub type Shirt = Text where is_label(it)
+pub type Label = Text where is_label(it)
 
 // A label can't be "-", which the protocol uses for an empty platen.
 fn is_label(text: Str) -> Bool {
@@ -21,6 +21,8 @@ fn is_label(text: Str) -> Bool {
     and text[0] != '-'
     and text.bytes.all(byte => byte.is_letter() or byte.is_digit() or byte is '-' | '_')
 }
+
+pub data Shirt { label: Label }
 
 // Rotations are numbered from 1.
 pub type Rotation = Int where it >= 1
@@ -91,12 +93,12 @@ pub fn Carousel.load(edit self, shirt: Shirt) {
 }
 
 // The operator names the shirt, so that a late command can't take off one with another label.
-pub fn Carousel.unload(edit self, shirt: Shirt) {
-  claim succeeds == (not old @is_turn_requested and old @platens[dock] == shirt)
+pub fn Carousel.unload(edit self, label: Label) {
+  claim succeeds == (not old @is_turn_requested and (old @platens[dock])?.label == label)
   claim if succeeds { @platens[dock] is none } else { self == old self }
 
   @check_dock_is_safe()
-  if @platens[dock] != shirt { fail Refusal.not_at_dock }
+  if @platens[dock]?.label != label { fail Refusal.not_at_dock }
   @platens[dock] = none
 }
 

@@ -1,11 +1,11 @@
 // Parses the lines that clients send.
-import ./carousel { Rotation, Shirt, Station }
+import ./carousel { Rotation, Label, Station }
 
 pub type Role = operator | station(Station)
 
 pub type Command =
-  | load(Shirt)
-  | unload(Shirt)
+  | load(Label)
+  | unload(Label)
   | turn(Rotation)
   | hold
   | switch(station: Station, is_on: Bool)
@@ -26,8 +26,8 @@ spec fn spells_role(words: [[u8]], role: Role) -> Bool {
 
 spec fn spells_command(words: [[u8]], command: Command) -> Bool {
   match command {
-    :load(shirt) => words == ["LOAD", shirt]
-    :unload(shirt) => words == ["UNLOAD", shirt]
+    :load(label) => words == ["LOAD", label]
+    :unload(label) => words == ["UNLOAD", label]
     :turn(rotation) => says(words, "TURN", rotation)
     :hold => words == ["HOLD"]
     :switch(station, is_on) => says(words, if is_on { "ON" } else { "OFF" }, station)
@@ -55,8 +55,8 @@ pub fn parse_command(line: [u8]) -> Command? {
   }
 
   match (try line.utf8()).words().list() {
-    ["LOAD", shirt] => :load(try Shirt.of(shirt))
-    ["UNLOAD", shirt] => :unload(try Shirt.of(shirt))
+    ["LOAD", label] => :load(try Label.of(label))
+    ["UNLOAD", label] => :unload(try Label.of(label))
     ["TURN", number] => :turn(try parse_rotation(number))
     ["HOLD"] => :hold
     ["ON", number] => :switch(try parse_station(number), true)

@@ -11,8 +11,8 @@ test "any other label is refused" {
 test "every byte is tried in a label, in the first place and in a later one" {
   allowed = "ABCDEFGHIJKLMNOPQRSTUVWXYZabcdefghijklmnopqrstuvwxyz0123456789_-"
   byte = u8(each(0..256))
-  expect (Shirt.of("a{Char(byte)}") is not none) == allowed.bytes.has(byte)
-  expect (Shirt.of("{Char(byte)}a") is not none) == (allowed.bytes.has(byte) and byte != '-')
+  expect (Label.of("a{Char(byte)}") is not none) == allowed.bytes.has(byte)
+  expect (Label.of("{Char(byte)}a") is not none) == (allowed.bytes.has(byte) and byte != '-')
 }
 
 expect parse_role("STATION 1") == :station(1)

@@ -1,6 +1,6 @@
 // The state that all connections share, and what each command does to it.
 import shared_state { SharedState }
-import ./carousel { Carousel, Rotation, Shirt, Station, dock, is_one_step_on, platen_count }
+import ./carousel { Carousel, Rotation, Label, Shirt, Station, dock, is_one_step_on, platen_count }
 import ./protocol { Command, Role }
 import ./refusal { Refusal }
 
@@ -155,7 +155,7 @@ spec fn refusal_for(carousel: Carousel, role: Role, command: Command) -> Refusal
     :switch(station, false) if carousel.is_turn_requested and carousel.waits_for(station) =>
       :turn_requested
     :load(_) if carousel.platens[dock] is not none => :occupied
-    :unload(shirt) if carousel.platens[dock] != shirt => :not_at_dock
+    :unload(label) if carousel.platens[dock]?.label != label => :not_at_dock
     :clear(rotation) | :turn(rotation) if rotation < carousel.rotation => :stale
     :clear(rotation) | :turn(rotation) if rotation > carousel.rotation => :early
     else => none
@@ -163,8 +163,8 @@ spec fn refusal_for(carousel: Carousel, role: Role, command: Command) -> Refusal
 }
 
 // How many shirts on the carousel have this label.
-spec fn stock(carousel: Carousel, shirt: Shirt) -> Int {
-  carousel.platens.count(platen => platen == shirt)
+spec fn stock(carousel: Carousel, label: Label) -> Int {
+  carousel.platens.count(platen => platen?.label == label)
 }
 
 pub fn Shop.run(edit self, role: Role, command: Command) {
@@ -222,21 +222,21 @@ pub fn Shop.run(edit self, role: Role, command: Command) {
 
   // **The dock.** An accepted LOAD fills the empty platen there, and an accepted UNLOAD takes off
   // the shirt that it names. The carousel doesn't move under the operator's hands.
-  claim if succeeds and command is :load(shirt) {
-    before.platens[dock] is none and @carousel.platens[dock] == shirt
+  claim if succeeds and command is :load(label) {
+    before.platens[dock] is none and @carousel.platens[dock] == Shirt { label }
   }
 
-  claim if succeeds and command is :unload(shirt) {
-    before.platens[dock] == shirt and @carousel.platens[dock] is none
+  claim if succeeds and command is :unload(label) {
+    before.platens[dock]?.label == label and @carousel.platens[dock] is none
   }
 
   claim if command is :load(_) | :unload(_) { not has_turned(before, @carousel) }
 
   // No shirt is lost or doubled: an operator who counts each OK knows what's on the carousel.
   claim if succeeds {
-    every shirt: Shirt {
-      stock(@carousel, shirt)
-        == stock(before, shirt) + Int(command == :load(shirt)) - Int(command == :unload(shirt))
+    every label: Label {
+      stock(@carousel, label)
+        == stock(before, label) + Int(command == :load(label)) - Int(command == :unload(label))
     }
   }
 
@@ -250,8 +250,8 @@ pub fn Shop.run(edit self, role: Role, command: Command) {
   @assert_spare_number()
   match (role, command) {
     (_, :status) => {}
-    (:operator, :load(shirt)) => @carousel.load(shirt)
-    (:operator, :unload(shirt)) => @carousel.unload(shirt)
+    (:operator, :load(label)) => @carousel.load(Shirt { label })
+    (:operator, :unload(label)) => @carousel.unload(label)
     (:operator, :turn(rotation)) => @carousel.request_turn(rotation)
     (:operator, :hold) => @carousel.withdraw_request()
     (:operator, :switch(station, is_on)) => @carousel.switch(station, is_on)

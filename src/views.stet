@@ -1,5 +1,5 @@
 // The text that describes the shop to a client.
-import ./carousel { Carousel, Shirt, Station, dock, stations }
+import ./carousel { Carousel, Label, Shirt, Station, dock, stations }
 import ./protocol { Role }
 import ./shop { Shop }
 
@@ -7,7 +7,7 @@ import ./shop { Shop }
 // These are for the claims. They call none of the code below, and don't use `duty`.
 
 spec fn shirt_word(platen: Shirt?) -> [u8] {
-  if platen is some(shirt) { shirt } else { "-" }
+  if platen is some(shirt) { shirt.label } else { "-" }
 }
 
 spec fn duty_word(carousel: Carousel, station: Station) -> [u8] {
@@ -48,7 +48,7 @@ spec fn station_line(shop: Shop, station: Station) -> [u8] {
 pub proof fn stations_are_listed_in_order() { claim stations == range_list(1, 6) }
 
 // No label can pass for an empty platen, or forge another word, field or line.
-pub proof fn label_is_unmistakable(shirt: Shirt) {
+pub proof fn label_is_unmistakable(shirt: Label) {
   claim shirt != "" and shirt != "-"
   claim every byte in shirt.bytes { ' ' < byte <= '~' and byte != '=' }
 }
@@ -56,7 +56,7 @@ pub proof fn label_is_unmistakable(shirt: Shirt) {
 // ## The code
 
 fn label(platen: Shirt?) -> Text {
-  if platen is some(shirt) { shirt } else { "-" }
+  if platen is some(shirt) { shirt.label } else { "-" }
 }
 
 fn holder(shop: Shop, station: Station) -> Text {
