@@ -44,8 +44,9 @@ The first line is `OPERATOR`, or `STATION n`. Each line gets `OK` or `ERR reason
 | Who | Command | What it does |
 |-|-|-|
 | operator | `LOAD shirt` | Puts a shirt on the platen at the dock. Its label is 1 to 32 ASCII letters, digits, `_` and `-`, and doesn't begin with `-` |
+| operator | `LOAD shirt route` | The same, for a shirt with a route, as in `LOAD red 1,2,1` |
 | operator | `UNLOAD shirt` | Takes that shirt off the platen at the dock |
-| operator | `TURN rotation` | Asks for one turn, which happens as soon as no station has work |
+| operator | `TURN rotation` | Asks for one turn, which happens as soon as no station's duty is `work` or `pass` |
 | operator | `HOLD` | Withdraws that request, unless the turn has already happened |
 | operator | `ON n`, `OFF n` | Switches a station on or off. That never turns the carousel |
 | station | `CLEAR rotation` | Reports that it has finished and is out of the way |
@@ -54,7 +55,7 @@ The first line is `OPERATOR`, or `STATION n`. Each line gets `OK` or `ERR reason
 | Reason | Meaning |
 |-|-|
 | `stale`, `early` | That rotation is over, or hasn't begun. The line is discarded |
-| `turn_requested` | While a turn is pending, the dock can't be used, and a station whose duty is `work` can't be switched off. Send `HOLD` first |
+| `turn_requested` | While a turn is pending, the dock can't be used, and a station whose duty is `work` or `pass` can't be switched off. Send `HOLD` first |
 | `occupied`, `not_at_dock` | The dock already has a shirt, or doesn't have that one |
 | `taken` | That station is already connected, or 100 operators are |
 | `not_allowed` | The command belongs to the other role |
@@ -62,13 +63,20 @@ The first line is `OPERATOR`, or `STATION n`. Each line gets `OK` or `ERR reason
 
 A client is also sent a notice when it joins, and whenever that notice changes. `-` stands for no shirt, or for nobody.
 - **An operator** gets `ROTATION number dock=shirt turn=held|requested waiting=stations`.
-- **A station** gets `ROTATION number duty shirt`. Its duty is `work` (the carousel is waiting for it), `clear` (it has reported), `skip` (the platen is empty) or `off`.
+- **A station** gets `ROTATION number duty shirt`. Its duty is `work` (work on this shirt, and report), `pass` (leave it alone, and report), `clear` (it has reported), `skip` (the platen is empty) or `off`. The carousel waits for `work` and `pass` alike.
 
 To get past a station that has died, the operator sends `HOLD` and `OFF n`, looks to see that it's out of the way, and asks for the turn again.
 
 A station should start work only on a `work` notice, and only once in a rotation. It can get the same notice again, after reconnecting or being switched back on. If it has already done that work, it just sends `CLEAR` again. Repeating a `CLEAR` is safe across a restart only with `--data`. Without it the numbers come again, and the repeat could let a new shirt pass unprinted.
 
 The server closes a connection whose first line it refuses. It gives no reason to a client that has stopped reading, speaks HTTP or TLS, or runs out of memory, or when it stops because it can't save its record. Otherwise it says why it's closing, with `BYE shutdown`, `BYE full`, `BYE idle` or `BYE too_long`.
+
+## Routes
+A route lists the stations that must work on a shirt, in order. It's 1 to 20 single digits from 1 to 5, with one comma between each two, and may repeat a station or name one that is off. Only the station that is the shirt's next step is told `work`. The others are told `pass`, and so are all of them once it's finished. Every station works on a shirt that has no route, on every lap. Progress belongs to the shirt and not its label, and isn't kept across restarts.
+
+A step is done when a `CLEAR` is accepted from a station whose duty at that moment is `work`, and in no other way. So one visit does one step at most, and a shirt that misses a step has to come round to that station again.
+- **A report sent while the station is off still stands, but does no step,** even if the station was told to work earlier in that rotation. It will be told to work on that shirt again on a later lap.
+- A station that is told `off` and hasn't done the work shouldn't send `CLEAR`. If it's switched on just before that arrives, the step counts as done.
 
 ## What's proved
 **The carousel,** for every sequence of commands (src/shop.stet and src/carousel.stet):

@@ -22,15 +22,35 @@ fn is_label(text: Str) -> Bool {
     and text.bytes.all(byte => byte.is_letter() or byte.is_digit() or byte is '-' | '_')
 }
 
-pub data Shirt { label: Label }
+// The stations that must work on a shirt, in order.
+pub type Route = List<Station> where 1 <= it.size <= 20
+
+// What is left to do to a shirt.
+pub type Todo =
+  | no_route              // Every station works on it, on every lap.
+  | steps(List<Station>)  // The rest of its route. It's finished when this is empty.
+
+pub data Shirt { label: Label, todo: Todo }
+
+fn Shirt.is_due_at(self, station: Station) -> Bool {
+  match @todo {
+    :no_route => true
+    :steps(steps) => steps.first() == station
+  }
+}
+
+fn Shirt.finish_step(edit self) {
+  if edit @todo is :steps(steps) { steps.remove(0) }
+}
 
 // Rotations are numbered from 1.
 pub type Rotation = Int where it >= 1
 
-// Where a station stands in this rotation. The carousel waits for those that have work.
+// Where a station stands in this rotation. The carousel waits for `work` and `pass`.
 pub type Duty =
-  | work   // It has a shirt, and hasn't reported clear.
-  | clear  // It has a shirt, and has reported clear.
+  | work   // It has a shirt to work on, and hasn't reported.
+  | pass   // It has a shirt to leave alone, and hasn't reported.
+  | clear  // It has a shirt, and has reported.
   | skip   // Its platen is empty.
   | off    // The operator has switched it off.
 
@@ -53,7 +73,10 @@ pub type Carousel {
   claim every method except [report_clear] { @reported == old @reported }
   claim every method except [turn_if_ready] {
     @rotation == old @rotation
-      and every station: Station { @platens[station] == old @platens[station] }
+      and every station: Station { @platens[station]?.label == (old @platens[station])?.label }
+  }
+  claim every method except [turn_if_ready, report_clear] {
+    every station: Station { @platens[station] == old @platens[station] }
   }
 
 // The spec's words for an active station with a shirt in front of it.
@@ -63,6 +86,12 @@ pub spec fn Carousel.needs(self, station: Station) -> Bool {
 
 pub spec fn Carousel.waits_for(self, station: Station) -> Bool {
   @needs(station) and @reported[station] != @rotation
+}
+
+// The shirt in front of this station has no route, or this station is its next step.
+pub spec fn Carousel.has_job_for(self, station: Station) -> Bool {
+  @platens[station] is some(shirt)
+    and (shirt.todo is :no_route or (shirt.todo is :steps([next, ..]) and next == station))
 }
 
 pub spec fn Carousel.is_ready(self) -> Bool {
@@ -83,13 +112,14 @@ fn Carousel.check_dock_is_safe(self) {
   if @is_turn_requested { fail Refusal.turn_requested }
 }
 
-pub fn Carousel.load(edit self, shirt: Shirt) {
+pub fn Carousel.load(edit self, label: Label, route: Route?) {
   claim succeeds == (not old @is_turn_requested and old @platens[dock] is none)
-  claim if succeeds { @platens[dock] == shirt } else { self == old self }
+  claim if succeeds { @platens[dock]?.label == label } else { self == old self }
 
   @check_dock_is_safe()
   if @platens[dock] is not none { fail Refusal.occupied }
-  @platens[dock] = shirt
+  todo: Todo = if route is some(steps) { :steps(steps) } else { :no_route }
+  @platens[dock] = Shirt { label, todo }
 }
 
 // The operator names the shirt, so that a late command can't take off one with another label.
@@ -105,19 +135,27 @@ pub fn Carousel.unload(edit self, label: Label) {
 // ## The barrier
 
 pub fn Carousel.duty(self, station: Station) -> Duty {
-  claim (result is :work) == @waits_for(station)
+  claim (result is :work) == (@waits_for(station) and @has_job_for(station))
+  claim (result is :pass) == (@waits_for(station) and not @has_job_for(station))
   claim (result is :clear) == (@needs(station) and @reported[station] == @rotation)
   claim (result is :skip) == (@is_on[station] and @platens[station] is none)
   claim (result is :off) == not @is_on[station]
 
   if not @is_on[station] { return :off }
-  if @platens[station] is none { return :skip }
-  if @reported[station] == @rotation { :clear } else { :work }
+  shirt = @platens[station] else return :skip
+  if @reported[station] == @rotation { return :clear }
+  if shirt.is_due_at(station) { :work } else { :pass }
+}
+
+pub fn Carousel.is_held_by(self, station: Station) -> Bool {
+  claim result == @waits_for(station)
+
+  @duty(station) is :work | :pass
 }
 
 // A pending turn can't be released by switching off a station, which may still be in the way.
 pub fn Carousel.switch(edit self, station: Station, is_on: Bool) {
-  if not is_on and @is_turn_requested and @duty(station) is :work { fail Refusal.turn_requested }
+  if not is_on and @is_turn_requested and @is_held_by(station) { fail Refusal.turn_requested }
   @is_on[station] = is_on
 }
 
@@ -127,7 +165,7 @@ fn Carousel.check_is_current(self, rotation: Rotation) {
 }
 
 // A station that was switched off in the middle of its work can still report, so that it isn't
-// asked to print the same shirt again if it's switched back on.
+// asked to print the same shirt again if it's switched back on. That report does no step.
 pub fn Carousel.report_clear(edit self, station: Station, rotation: Rotation) {
   claim succeeds == (rotation == old @rotation)
   claim if succeeds { not @waits_for(station) } else { self == old self }
@@ -136,6 +174,7 @@ pub fn Carousel.report_clear(edit self, station: Station, rotation: Rotation) {
   }
 
   @check_is_current(rotation)
+  if @duty(station) is :work and edit @platens[station] is some(shirt) { shirt.finish_step() }
   @reported[station] = rotation
 }
 
@@ -158,7 +197,7 @@ pub fn Carousel.turn_if_ready(edit self) {
     }
   }
 
-  if not @is_turn_requested or stations.any(station => @duty(station) is :work) { return }
+  if not @is_turn_requested or stations.any(station => @is_held_by(station)) { return }
   for place in reverse 1..platen_count { @platens.swap(place - 1, place) }
 
   @rotation = @rotation.checked_add(1) else panic("no shop makes 2^63 turns")

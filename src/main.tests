@@ -311,6 +311,108 @@ test "a shirt that passes every station comes back to the dock" with scenarios {
   })
 }
 
+// ## Routes
+
+// Runs `scenario` with all five stations joined, on the connections "1" to "5".
+fn with_all_stations(scenario: fn()) {
+  with_server(() => {
+    for station in 1..=5 { _ = send("{station}", "STATION {station}\n") }
+    scenario()
+  })
+}
+
+// Sends one line, and returns its reply without any notices.
+fn ask(connection: Str, line: Str) -> Text {
+  send(connection, "{line}\n")
+    .lines()
+    .filter(reply => not reply.starts_with("ROTATION "))
+    .join("\n")
+}
+
+fn expect_accepted(connection: Str, lines: [Str]) {
+  for line in lines { expect ask(connection, line) == "OK" }
+}
+
+fn status_has(line: Str) -> Bool { ask("op", "STATUS").lines().has(line) }
+
+// The operator asks for each turn, and each station that is waited for sends CLEAR. Returns all
+// that each client was sent, with the operator's first and then each station's.
+fn go_on(from: Int, to: Int) -> List<Text> {
+  var told = List<Text>.filled(6, "")
+  for rotation in from..to {
+    status = send("op", "STATUS\nTURN {rotation}\n")
+    told[0].add(status)
+    for station in 1..=5 {
+      if ["work", "pass"].any(duty => status.contains("STATION {station} {duty} ")) {
+        told[station].add(send("{station}", "CLEAR {rotation}\n"))
+      }
+    }
+  }
+
+  told[0].add(receive("op"))
+  for station in 1..=5 { told[station].add(receive("{station}")) }
+  expect summary().starts_with("{to} ")
+  told
+}
+
+test "print, dry and print again takes two laps, and then every station passes" with scenarios {
+  with_all_stations(() => {
+    expect_accepted("op", ["LOAD red 1,2,1"])
+    told = go_on(1, 19)
+    expect told[1..].join("").lines().filter(line => line.contains(" work "))
+      == ["ROTATION 2 work red", "ROTATION 8 work red", "ROTATION 3 work red"]
+    expect told[3].contains("ROTATION 4 pass red\n")
+    expect told[2].contains("ROTATION 9 pass red\n")
+    expect told[1].contains("ROTATION 14 pass red\n")
+  })
+}
+
+test "the carousel waits for a station that is to pass, even if it disconnects" with scenarios {
+  with_all_stations(() => {
+    expect send("op", "LOAD a 2\nTURN 1\nTURN 2\n")
+      .ends_with("ROTATION 2 dock=- turn=requested waiting=1\n")
+    expect receive("1") == "ROTATION 2 pass a\n"
+    close("1")
+    wait(1s)
+    expect status_has("CAROUSEL 2 dock=- turn=requested waiting=1(disconnected)")
+    expect status_has("STATION 1 pass a disconnected")
+    expect ask("op", "OFF 1") == "ERR turn_requested"
+
+    expect_accepted("1", ["STATION 1", "CLEAR 2"])
+    expect receive("2").ends_with("ROTATION 3 work a\n")
+  })
+}
+
+test "one visit does one step, however often it's reported" with scenarios {
+  with_all_stations(() => {
+    expect_accepted("op", ["LOAD a 1,1", "TURN 1"])
+    expect_accepted("1", ["CLEAR 2", "CLEAR 2"])
+    expect_accepted("op", ["OFF 1", "ON 1"])
+    close("1")
+    wait(1s)
+    expect_accepted("1", ["STATION 1", "CLEAR 2"])
+    expect status_has("STATION 1 clear a connected")
+    expect go_on(2, 8)[1].ends_with("ROTATION 8 work a\n")
+  })
+}
+
+test "a report from a station that's off does no step, and the shirt waits a lap" with scenarios {
+  with_all_stations(() => {
+    expect_accepted("op", ["LOAD b 1,2,3"])
+    expect go_on(1, 3)[2].ends_with("ROTATION 3 work b\n")
+    expect_accepted("op", ["OFF 2"])
+    expect_accepted("2", ["CLEAR 3"])
+    expect_accepted("op", ["ON 2"])
+    expect status_has("STATION 2 clear b connected")
+
+    told = go_on(3, 13)
+    expect told[3].contains("ROTATION 4 pass b\n")
+    expect told[1].contains("ROTATION 8 pass b\n")
+    expect told[2].contains("ROTATION 9 work b\n")
+    expect told[3].contains("ROTATION 10 work b\n")
+  })
+}
+
 // ## Notices
 
 test "each station is told what a turn brings it" with scenarios {

@@ -1,10 +1,10 @@
 // Parses the lines that clients send.
-import ./carousel { Rotation, Label, Station }
+import ./carousel { Rotation, Label, Route, Station }
 
 pub type Role = operator | station(Station)
 
 pub type Command =
-  | load(Label)
+  | load(label: Label, route: Route?)
   | unload(Label)
   | turn(Rotation)
   | hold
@@ -24,9 +24,16 @@ spec fn spells_role(words: [[u8]], role: Role) -> Bool {
   }
 }
 
+// The word is the route's digits, with one comma between each two.
+spec fn spells_route(word: [u8], route: Route) -> Bool {
+  word.parts(',') == route.map(station => signed_decimal(station))
+}
+
 spec fn spells_command(words: [[u8]], command: Command) -> Bool {
   match command {
-    :load(label) => words == ["LOAD", label]
+    :load(label, none) => words == ["LOAD", label]
+    :load(label, some(route)) =>
+      words.size == 3 and words[0] == "LOAD" and words[1] == label and spells_route(words[2], route)
     :unload(label) => words == ["UNLOAD", label]
     :turn(rotation) => says(words, "TURN", rotation)
     :hold => words == ["HOLD"]
@@ -55,7 +62,8 @@ pub fn parse_command(line: [u8]) -> Command? {
   }
 
   match (try line.utf8()).words().list() {
-    ["LOAD", label] => :load(try Label.of(label))
+    ["LOAD", label] => :load(try Label.of(label), none)
+    ["LOAD", label, route] => :load(try Label.of(label), try parse_route(route))
     ["UNLOAD", label] => :unload(try Label.of(label))
     ["TURN", number] => :turn(try parse_rotation(number))
     ["HOLD"] => :hold
@@ -68,5 +76,15 @@ pub fn parse_command(line: [u8]) -> Command? {
 }
 
 fn parse_station(word: Str) -> Station? { Station.of(try word.parse_digits(10)) }
+
+fn parse_route(word: Str) -> Route? {
+  var steps = List<Station>()
+  for digit in word.split(',') {
+    if digit.size != 1 { return none }
+    steps.push(try parse_station(digit))
+  }
+
+  Route.of(steps)
+}
 
 fn parse_rotation(word: Str) -> Rotation? { Rotation.of(try word.parse_digits(10)) }

@@ -150,11 +150,12 @@ spec fn refusal_for(carousel: Carousel, role: Role, command: Command) -> Refusal
   match command {
     :status => none
     :clear(_) if role is :operator => :not_allowed
-    :load(_) | :unload(_) | :turn(_) | :hold | :switch(_, _) if role is :station(_) => :not_allowed
-    :load(_) | :unload(_) if carousel.is_turn_requested => :turn_requested
+    :load(_, _) | :unload(_) | :turn(_) | :hold | :switch(_, _) if role is :station(_) =>
+      :not_allowed
+    :load(_, _) | :unload(_) if carousel.is_turn_requested => :turn_requested
     :switch(station, false) if carousel.is_turn_requested and carousel.waits_for(station) =>
       :turn_requested
-    :load(_) if carousel.platens[dock] is not none => :occupied
+    :load(_, _) if carousel.platens[dock] is not none => :occupied
     :unload(label) if carousel.platens[dock]?.label != label => :not_at_dock
     :clear(rotation) | :turn(rotation) if rotation < carousel.rotation => :stale
     :clear(rotation) | :turn(rotation) if rotation > carousel.rotation => :early
@@ -216,27 +217,32 @@ pub fn Shop.run(edit self, role: Role, command: Command) {
   claim if has_turned(before, @carousel) { is_one_step_on(before, @carousel) }
   claim if not has_turned(before, @carousel) and @carousel.platens != before.platens {
     role is :operator
-      and command is :load(_) | :unload(_)
+      and command is :load(_, _) | :unload(_)
       and every station: Station { @carousel.platens[station] == before.platens[station] }
   }
 
   // **The dock.** An accepted LOAD fills the empty platen there, and an accepted UNLOAD takes off
   // the shirt that it names. The carousel doesn't move under the operator's hands.
-  claim if succeeds and command is :load(label) {
-    before.platens[dock] is none and @carousel.platens[dock] == Shirt { label }
+  claim if succeeds and command is :load(label, route) {
+    before.platens[dock] is none
+      and @carousel.platens[dock] is some(shirt)
+      and shirt.label == label
+      and if route is some(steps) { shirt.todo == :steps(steps) } else { shirt.todo is :no_route }
   }
 
   claim if succeeds and command is :unload(label) {
     before.platens[dock]?.label == label and @carousel.platens[dock] is none
   }
 
-  claim if command is :load(_) | :unload(_) { not has_turned(before, @carousel) }
+  claim if command is :load(_, _) | :unload(_) { not has_turned(before, @carousel) }
 
   // No shirt is lost or doubled: an operator who counts each OK knows what's on the carousel.
   claim if succeeds {
     every label: Label {
       stock(@carousel, label)
-        == stock(before, label) + Int(command == :load(label)) - Int(command == :unload(label))
+        == stock(before, label)
+          + Int(command is :load(loaded, _) and loaded == label)
+          - Int(command == :unload(label))
     }
   }
 
@@ -250,7 +256,7 @@ pub fn Shop.run(edit self, role: Role, command: Command) {
   @assert_spare_number()
   match (role, command) {
     (_, :status) => {}
-    (:operator, :load(label)) => @carousel.load(Shirt { label })
+    (:operator, :load(label, route)) => @carousel.load(label, route)
     (:operator, :unload(label)) => @carousel.unload(label)
     (:operator, :turn(rotation)) => @carousel.request_turn(rotation)
     (:operator, :hold) => @carousel.withdraw_request()

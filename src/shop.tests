@@ -1,16 +1,17 @@
 // Compares the shop, from each line that comes in to the text that goes out, with a plain model.
 // The model numbers its platens and leaves the shirts on them, and forgets all reports at each
-// turn.
+// turn. A shirt keeps its whole route, and counts the steps that are done.
 import ./views
 
 type Number = Int where 1 <= it <= 5
 type Color = red | blue
+type Plan = List<Number> where it.size <= 4  // An empty one is no route.
 
 // Which rotation a line names.
 type When = now | previous | next
 
 type Step =
-  | load(Color)
+  | load(Color, Plan)
   | unload(Color)
   | turn(When)
   | hold
@@ -19,9 +20,11 @@ type Step =
   | plug(Number)  // The station connects, or disconnects if it's connected.
   | finish  // Every station reports and the operator asks, so that runs reach later rotations.
 
+type ModelShirt { color: Color, route: Plan, steps_done: Int = 0 }
+
 type Model {
   turns: Int = 0,
-  shirts: Map<Int, Text> = Map(),  // by platen
+  shirts: Map<Int, ModelShirt> = Map(),  // by platen
   off: Set<Int> = Set(),
   cleared: Set<Int> = Set(),
   connected: Map<Int, Ticket> = Map(),  // by station
@@ -30,19 +33,28 @@ type Model {
 
 fn Model.platen_at(self, place: Int) -> Int { (place - @turns).floor_mod(6) }
 
-fn Model.shirt_at(self, place: Int) -> Text { @shirts.get(@platen_at(place)) else "-" }
+fn Model.shirt_at(self, place: Int) -> Text {
+  if @shirts.get(@platen_at(place)) is some(shirt) { shirt.color.name } else { "-" }
+}
 
 fn Model.duty(self, station: Int) -> Text {
   if @off.has(station) { return "off" }
-  if @shirt_at(station) == "-" { return "skip" }
-  if @cleared.has(station) { "clear" } else { "work" }
+  shirt = @shirts.get(@platen_at(station)) else return "skip"
+  if @cleared.has(station) { return "clear" }
+  if shirt.route.is_empty() or shirt.route.get(shirt.steps_done) == station {
+    "work"
+  } else {
+    "pass"
+  }
 }
+
+fn Model.is_awaited(self, station: Int) -> Bool { @duty(station) is "work" | "pass" }
 
 fn Model.waiting(self) -> Text {
   var names = List<Text>()
   for station in 1..=5 {
     note = if @connected.has(station) { "" } else { "(disconnected)" }
-    if @duty(station) == "work" { names.push("{station}{note}") }
+    if @is_awaited(station) { names.push("{station}{note}") }
   }
 
   if names.is_empty() { "-" } else { names.join(",") }
@@ -72,7 +84,7 @@ fn send(edit shop: Shop, role: Role, line: Str) -> Text {
 
 fn take_step(edit shop: Shop, edit model: Model, step: Step) {
   match step {
-    :load(color) => {
+    :load(color, route) => {
       is_free = model.shirt_at(0) == "-"
       answer = if model.is_requested {
         "turn_requested"
@@ -82,8 +94,11 @@ fn take_step(edit shop: Shop, edit model: Model, step: Step) {
         "occupied"
       }
 
-      expect send(edit shop, :operator, "LOAD {color.name}") == answer
-      if answer == "OK" { model.shirts[model.platen_at(0)] = color.name }
+      word = route.map(station => "{station}").join(",")
+      expect send(edit shop, :operator, "LOAD {color.name} {word}") == answer
+      if answer == "OK" {
+        model.shirts[model.platen_at(0)] = ModelShirt { color, route }
+      }
     }
     :unload(color) => {
       is_there = model.shirt_at(0) == color.name
@@ -108,7 +123,7 @@ fn take_step(edit shop: Shop, edit model: Model, step: Step) {
     }
     :switch(station, is_on) => {
       answer = send(edit shop, :operator, "{if is_on { "ON" } else { "OFF" }} {station}")
-      if not is_on and model.is_requested and model.duty(station) == "work" {
+      if not is_on and model.is_requested and model.is_awaited(station) {
         expect answer == "turn_requested"
       } else {
         expect answer == "OK"
@@ -117,7 +132,10 @@ fn take_step(edit shop: Shop, edit model: Model, step: Step) {
     }
     :clear(station, when) => {
       expect send(edit shop, :station(station), "CLEAR {model.number(when)}") == model.answer(when)
-      if when is :now { model.cleared.add(station) }
+      if when is :now {
+        if model.duty(station) == "work" { model.shirts[model.platen_at(station)].steps_done += 1 }
+        model.cleared.add(station)
+      }
     }
     :plug(station) => if model.connected.swap_remove(station) is some(ticket) {
       shop.leave(:station(station), ticket)
@@ -161,10 +179,13 @@ test "the shop agrees with the model" (steps: List<Step>) {
   for step in steps { take_step(edit shop, edit model, step) }
 }
 
-test "it also agrees when it starts with a shirt on every platen" (steps: List<Step>) {
+test "it also agrees when it starts with a shirt on every platen" (
+  routes: [Plan; 6],
+  steps: List<Step>,
+) {
   var shop = Shop {}, model = Model {}
-  for color in [Color.red, :red, :blue, :red, :blue, :blue] {
-    take_step(edit shop, edit model, :load(color))
+  for at, color in [Color.red, :red, :blue, :red, :blue, :blue] {
+    take_step(edit shop, edit model, :load(color, routes[at]))
     take_step(edit shop, edit model, :finish)
   }
 

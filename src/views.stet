@@ -11,7 +11,8 @@ spec fn shirt_word(platen: Shirt?) -> [u8] {
 }
 
 spec fn duty_word(carousel: Carousel, station: Station) -> [u8] {
-  if carousel.waits_for(station) { return "work" }
+  if carousel.waits_for(station) and carousel.has_job_for(station) { return "work" }
+  if carousel.waits_for(station) { return "pass" }
   if carousel.needs(station) { return "clear" }
   if carousel.is_on[station] { "skip" } else { "off" }
 }
@@ -67,7 +68,7 @@ fn holder(shop: Shop, station: Station) -> Text {
 fn waiting_for(shop: Shop) -> Text {
   claim result == waiting_word(shop)
 
-  busy = stations.filter(station => shop.carousel.duty(station) is :work)
+  busy = stations.filter(station => shop.carousel.is_held_by(station))
   if busy.is_empty() { "-" } else { busy.map(station => holder(shop, station)).join(",") }
 }
 
