@@ -65,6 +65,8 @@ A client is also sent a notice when it joins, and whenever that notice changes. 
 - **An operator** gets `ROTATION number dock=shirt turn=held|requested waiting=stations`.
 - **A station** gets `ROTATION number duty shirt`. Its duty is `work` (work on this shirt, and report), `pass` (leave it alone, and report), `clear` (it has reported), `skip` (the platen is empty) or `off`. The carousel waits for `work` and `pass` alike.
 
+If the shirt at the dock has a route, the operator's notice and the `CAROUSEL` line end with one more field. It's `todo=done`, or the steps left, as in `todo=2,1`. Each `STATION` line ends the same way for its own shirt. A station's notices have no such field.
+
 To get past a station that has died, the operator sends `HOLD` and `OFF n`, looks to see that it's out of the way, and asks for the turn again.
 
 A station should start work only on a `work` notice, and only once in a rotation. It can get the same notice again, after reconnecting or being switched back on. If it has already done that work, it just sends `CLEAR` again. Repeating a `CLEAR` is safe across a restart only with `--data`. Without it the numbers come again, and the repeat could let a new shirt pass unprinted.

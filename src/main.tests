@@ -357,12 +357,16 @@ fn go_on(from: Int, to: Int) -> List<Text> {
 
 test "print, dry and print again takes two laps, and then every station passes" with scenarios {
   with_all_stations(() => {
-    expect_accepted("op", ["LOAD red 1,2,1"])
+    expect send("op", "LOAD red 1,2,1\n")
+      == "OK\nROTATION 1 dock=red turn=held waiting=- todo=1,2,1\n"
+
     told = go_on(1, 19)
     expect told[1..].join("").lines().filter(line => line.contains(" work "))
       == ["ROTATION 2 work red", "ROTATION 8 work red", "ROTATION 3 work red"]
     expect told[3].contains("ROTATION 4 pass red\n")
+    expect told[0].contains("ROTATION 7 dock=red turn=held waiting=- todo=1\n")
     expect told[2].contains("ROTATION 9 pass red\n")
+    expect told[0].contains("ROTATION 13 dock=red turn=held waiting=- todo=done\n")
     expect told[1].contains("ROTATION 14 pass red\n")
   })
 }
@@ -375,7 +379,7 @@ test "the carousel waits for a station that is to pass, even if it disconnects" 
     close("1")
     wait(1s)
     expect status_has("CAROUSEL 2 dock=- turn=requested waiting=1(disconnected)")
-    expect status_has("STATION 1 pass a disconnected")
+    expect status_has("STATION 1 pass a disconnected todo=2")
     expect ask("op", "OFF 1") == "ERR turn_requested"
 
     expect_accepted("1", ["STATION 1", "CLEAR 2"])
@@ -391,7 +395,7 @@ test "one visit does one step, however often it's reported" with scenarios {
     close("1")
     wait(1s)
     expect_accepted("1", ["STATION 1", "CLEAR 2"])
-    expect status_has("STATION 1 clear a connected")
+    expect status_has("STATION 1 clear a connected todo=1")
     expect go_on(2, 8)[1].ends_with("ROTATION 8 work a\n")
   })
 }
@@ -403,13 +407,28 @@ test "a report from a station that's off does no step, and the shirt waits a lap
     expect_accepted("op", ["OFF 2"])
     expect_accepted("2", ["CLEAR 3"])
     expect_accepted("op", ["ON 2"])
-    expect status_has("STATION 2 clear b connected")
+    expect status_has("STATION 2 clear b connected todo=2,3")
 
     told = go_on(3, 13)
     expect told[3].contains("ROTATION 4 pass b\n")
+    expect told[0].contains("ROTATION 7 dock=b turn=held waiting=- todo=2,3\n")
     expect told[1].contains("ROTATION 8 pass b\n")
     expect told[2].contains("ROTATION 9 work b\n")
     expect told[3].contains("ROTATION 10 work b\n")
+    expect summary() == "13 dock=b turn=held waiting=- todo=done"
+  })
+}
+
+test "two shirts with one label each have their own progress" with scenarios {
+  with_all_stations(() => {
+    expect_accepted("op", ["LOAD x 1", "TURN 1", "LOAD x 2"])
+    _ = go_on(2, 3)
+    expect status_has("STATION 1 pass x connected todo=2")
+    expect status_has("STATION 2 pass x connected todo=done")
+
+    told = go_on(3, 8)
+    expect told[0].contains("ROTATION 7 dock=x turn=held waiting=5 todo=done\n")
+    expect told[0].ends_with("ROTATION 8 dock=x turn=held waiting=1 todo=done\n")
   })
 }
 

@@ -37,6 +37,16 @@ fn Model.shirt_at(self, place: Int) -> Text {
   if @shirts.get(@platen_at(place)) is some(shirt) { shirt.color.name } else { "-" }
 }
 
+fn Model.todo_at(self, place: Int) -> Text {
+  shirt = @shirts.get(@platen_at(place)) else return ""
+  if shirt.route.is_empty() { return "" }
+  if shirt.steps_done == shirt.route.size { return " todo=done" }
+  var field = " todo={shirt.route[shirt.steps_done]}"
+  for station in shirt.route[shirt.steps_done + 1..] { field.add(",{station}") }
+
+  field
+}
+
 fn Model.duty(self, station: Int) -> Text {
   if @off.has(station) { return "off" }
   shirt = @shirts.get(@platen_at(station)) else return "skip"
@@ -160,7 +170,8 @@ fn take_step(edit shop: Shop, edit model: Model, step: Step) {
 fn expect_same_views(shop: Shop, model: Model) {
   rotation = model.number(:now)
   turn = if model.is_requested { "requested" } else { "held" }
-  summary = "{rotation} dock={model.shirt_at(0)} turn={turn} waiting={model.waiting()}"
+  summary =
+    "{rotation} dock={model.shirt_at(0)} turn={turn} waiting={model.waiting()}" + model.todo_at(0)
   expect views.notice(shop, :operator) == "ROTATION {summary}\n"
 
   var status = "CAROUSEL {summary}\n"
@@ -168,7 +179,7 @@ fn expect_same_views(shop: Shop, model: Model) {
     job = "{model.duty(station)} {model.shirt_at(station)}"
     link = if model.connected.has(station) { "connected" } else { "disconnected" }
     expect views.notice(shop, :station(station)) == "ROTATION {rotation} {job}\n"
-    status.add("STATION {station} {job} {link}\n")
+    status.add("STATION {station} {job} {link}{model.todo_at(station)}\n")
   }
 
   expect views.status(shop) == status

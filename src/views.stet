@@ -10,6 +10,16 @@ spec fn shirt_word(platen: Shirt?) -> [u8] {
   if platen is some(shirt) { shirt.label } else { "-" }
 }
 
+// What a line about this platen ends with.
+spec fn todo_words(platen: Shirt?) -> [u8] {
+  shirt = platen else return ""
+  match shirt.todo {
+    :no_route => ""
+    :steps([]) => " todo=done"
+    :steps(steps) => " todo=" + steps.map(station => signed_decimal(station)).join(",")
+  }
+}
+
 spec fn duty_word(carousel: Carousel, station: Station) -> [u8] {
   if carousel.waits_for(station) and carousel.has_job_for(station) { return "work" }
   if carousel.waits_for(station) { return "pass" }
@@ -38,11 +48,13 @@ spec fn summary_words(shop: Shop) -> [u8] {
     + (if shop.carousel.is_turn_requested { " turn=requested" } else { " turn=held" })
     + " waiting="
     + waiting_word(shop)
+    + todo_words(shop.carousel.platens[dock])
 }
 
 spec fn station_line(shop: Shop, station: Station) -> [u8] {
-  link = if shop.is_connected(station) { " connected\n" } else { " disconnected\n" }
-  "STATION {station} " + job_words(shop.carousel, station) + link
+  link = if shop.is_connected(station) { " connected" } else { " disconnected" }
+  todo = todo_words(shop.carousel.platens[station])
+  "STATION {station} " + job_words(shop.carousel, station) + link + todo + "\n"
 }
 
 // The claims and the code both go through `stations`, so a slip in it would be in both.
@@ -58,6 +70,18 @@ pub proof fn label_is_unmistakable(shirt: Label) {
 
 fn label(platen: Shirt?) -> Text {
   if platen is some(shirt) { shirt.label } else { "-" }
+}
+
+// The last field of a line about this platen, with the space before it. A shirt may have none.
+fn todo_field(platen: Shirt?) -> Text {
+  claim result == todo_words(platen)
+
+  shirt = platen else return ""
+  match shirt.todo {
+    :no_route => ""
+    :steps([]) => " todo=done"
+    :steps(steps) => " todo={steps.map(station => "{station}").join(",")}"
+  }
 }
 
 fn holder(shop: Shop, station: Station) -> Text {
@@ -76,7 +100,8 @@ fn summary(shop: Shop) -> Text {
   carousel = shop.carousel
   turn = if carousel.is_turn_requested { "requested" } else { "held" }
   at_dock = label(carousel.platens[dock])
-  "{carousel.rotation} dock={at_dock} turn={turn} waiting={waiting_for(shop)}"
+  todo = todo_field(carousel.platens[dock])
+  "{carousel.rotation} dock={at_dock} turn={turn} waiting={waiting_for(shop)}{todo}"
 }
 
 // A station's duty, and what is in front of it.
@@ -107,7 +132,8 @@ pub fn status(shop: Shop) -> Text {
     invariant text == first_line + stations[..at].flat_map(done => station_line(shop, done))
 
     link = if shop.is_connected(station) { "connected" } else { "disconnected" }
-    text.add("STATION {station} {job(shop.carousel, station)} {link}\n")
+    todo = todo_field(shop.carousel.platens[station])
+    text.add("STATION {station} {job(shop.carousel, station)} {link}{todo}\n")
   }
 
   text
