@@ -45,7 +45,8 @@ The first line is `OPERATOR`, or `STATION n`. Each line gets `OK` or `ERR reason
 |-|-|-|
 | operator | `LOAD shirt` | Puts a shirt on the platen at the dock. Its label is 1 to 32 ASCII letters, digits, `_` and `-`, and doesn't begin with `-` |
 | operator | `LOAD shirt route` | The same, for a shirt with a route, as in `LOAD red 1,2,1` |
-| operator | `UNLOAD shirt` | Takes that shirt off the platen at the dock |
+| operator | `UNLOAD shirt` | Takes that shirt off the platen at the dock, if it's a good one |
+| operator | `PULL shirt` | Takes that shirt off the platen at the dock, whatever its state |
 | operator | `TURN rotation` | Asks for one turn, which happens as soon as no station's duty is `work` or `pass` |
 | operator | `HOLD` | Withdraws that request, unless the turn has already happened |
 | operator | `ON n`, `OFF n` | Switches a station on or off. That never turns the carousel |
@@ -57,6 +58,7 @@ The first line is `OPERATOR`, or `STATION n`. Each line gets `OK` or `ERR reason
 | `stale`, `early` | That rotation is over, or hasn't begun. The line is discarded |
 | `turn_requested` | While a turn is pending, the dock can't be used, and a station whose duty is `work` or `pass` can't be switched off. Send `HOLD` first |
 | `occupied`, `not_at_dock` | The dock already has a shirt, or doesn't have that one |
+| `unfinished` | `UNLOAD` names the shirt at the dock, but it has steps left |
 | `taken` | That station is already connected, or 100 operators are |
 | `not_allowed` | The command belongs to the other role |
 | `syntax` | The line isn't a command |

@@ -123,12 +123,31 @@ pub fn Carousel.load(edit self, label: Label, route: Route?) {
 }
 
 // The operator names the shirt, so that a late command can't take off one with another label.
+fn Carousel.reach_for(self, label: Label) -> read Shirt {
+  @check_dock_is_safe()
+  if @platens[dock] is some(shirt) and shirt.label == label { return shirt }
+  fail Refusal.not_at_dock
+}
+
+// Takes off only a good shirt.
 pub fn Carousel.unload(edit self, label: Label) {
+  spec is_good = (old @platens[dock]) is some(shirt) and shirt.todo is :no_route | :steps([])
+  claim succeeds
+    == (not old @is_turn_requested and (old @platens[dock])?.label == label and is_good)
+  claim if succeeds { @platens[dock] is none } else { self == old self }
+
+  match @reach_for(label).todo {
+    :no_route | :steps([]) => @platens[dock] = none
+    :steps(_) => fail Refusal.unfinished
+  }
+}
+
+// Takes off a shirt whatever its state.
+pub fn Carousel.pull(edit self, label: Label) {
   claim succeeds == (not old @is_turn_requested and (old @platens[dock])?.label == label)
   claim if succeeds { @platens[dock] is none } else { self == old self }
 
-  @check_dock_is_safe()
-  if @platens[dock]?.label != label { fail Refusal.not_at_dock }
+  _ = @reach_for(label)
   @platens[dock] = none
 }
 

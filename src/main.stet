@@ -30,6 +30,7 @@ claim never uses record.Record.reserve except [talk.reserve_numbers]
 // Only Shop.run works the carousel, so its claims cover every use. List a new method here too.
 claim never uses Carousel.load except [Shop.run]
 claim never uses Carousel.unload except [Shop.run]
+claim never uses Carousel.pull except [Shop.run]
 claim never uses Carousel.switch except [Shop.run]
 claim never uses Carousel.report_clear except [Shop.run]
 claim never uses Carousel.request_turn except [Shop.run]

@@ -60,8 +60,10 @@ test "a connection that doesn't say who it is gets closed" with scenarios {
 test "neither role can use the other's commands" with scenarios {
   with_server(() => {
     _ = send("one", "STATION 1\n")
-    expect send("one", "{each("LOAD red", "UNLOAD red", "TURN 1", "HOLD", "ON 1", "OFF 2")}\n")
-      == "ERR not_allowed\n"
+    expect send(
+      "one",
+      "{each("LOAD red", "UNLOAD red", "PULL a", "TURN 1", "HOLD", "ON 1", "OFF 2")}\n",
+    ) == "ERR not_allowed\n"
     expect send("op", "CLEAR 1\n") == "ERR not_allowed\n"
   })
 }
@@ -360,6 +362,8 @@ test "print, dry and print again takes two laps, and then every station passes" 
     expect send("op", "LOAD red 1,2,1\n")
       == "OK\nROTATION 1 dock=red turn=held waiting=- todo=1,2,1\n"
 
+    expect ask("op", "UNLOAD red") == "ERR unfinished"
+
     told = go_on(1, 19)
     expect told[1..].join("").lines().filter(line => line.contains(" work "))
       == ["ROTATION 2 work red", "ROTATION 8 work red", "ROTATION 3 work red"]
@@ -368,6 +372,7 @@ test "print, dry and print again takes two laps, and then every station passes" 
     expect told[2].contains("ROTATION 9 pass red\n")
     expect told[0].contains("ROTATION 13 dock=red turn=held waiting=- todo=done\n")
     expect told[1].contains("ROTATION 14 pass red\n")
+    expect send("op", "UNLOAD red\n") == "OK\nROTATION 19 dock=- turn=held waiting=-\n"
   })
 }
 
@@ -380,7 +385,7 @@ test "the carousel waits for a station that is to pass, even if it disconnects" 
     wait(1s)
     expect status_has("CAROUSEL 2 dock=- turn=requested waiting=1(disconnected)")
     expect status_has("STATION 1 pass a disconnected todo=2")
-    expect ask("op", "OFF 1") == "ERR turn_requested"
+    for line in ["OFF 1", "PULL a"] { expect ask("op", line) == "ERR turn_requested" }
 
     expect_accepted("1", ["STATION 1", "CLEAR 2"])
     expect receive("2").ends_with("ROTATION 3 work a\n")
@@ -429,6 +434,18 @@ test "two shirts with one label each have their own progress" with scenarios {
     told = go_on(3, 8)
     expect told[0].contains("ROTATION 7 dock=x turn=held waiting=5 todo=done\n")
     expect told[0].ends_with("ROTATION 8 dock=x turn=held waiting=1 todo=done\n")
+  })
+}
+
+test "PULL takes off a shirt with the longest route, for a station that's off" with scenarios {
+  with_all_stations(() => {
+    route = "5,".repeat(19) + "5"
+    expect ask("op", "LOAD a {route},5") == "ERR syntax"
+    expect_accepted("op", ["OFF 5", "LOAD a {route}"])
+    expect summary() == "1 dock=a turn=held waiting=- todo={route}"
+    expect ask("op", "LOAD b 1") == "ERR occupied"
+    for line in ["UNLOAD b", "PULL b"] { expect ask("op", line) == "ERR not_at_dock" }
+    expect send("op", "PULL a\n") == "OK\nROTATION 1 dock=- turn=held waiting=-\n"
   })
 }
 

@@ -6,6 +6,7 @@ pub type Role = operator | station(Station)
 pub type Command =
   | load(label: Label, route: Route?)
   | unload(Label)
+  | pull(Label)
   | turn(Rotation)
   | hold
   | switch(station: Station, is_on: Bool)
@@ -35,6 +36,7 @@ spec fn spells_command(words: [[u8]], command: Command) -> Bool {
     :load(label, some(route)) =>
       words.size == 3 and words[0] == "LOAD" and words[1] == label and spells_route(words[2], route)
     :unload(label) => words == ["UNLOAD", label]
+    :pull(label) => words == ["PULL", label]
     :turn(rotation) => says(words, "TURN", rotation)
     :hold => words == ["HOLD"]
     :switch(station, is_on) => says(words, if is_on { "ON" } else { "OFF" }, station)
@@ -65,6 +67,7 @@ pub fn parse_command(line: [u8]) -> Command? {
     ["LOAD", label] => :load(try Label.of(label), none)
     ["LOAD", label, route] => :load(try Label.of(label), try parse_route(route))
     ["UNLOAD", label] => :unload(try Label.of(label))
+    ["PULL", label] => :pull(try Label.of(label))
     ["TURN", number] => :turn(try parse_rotation(number))
     ["HOLD"] => :hold
     ["ON", number] => :switch(try parse_station(number), true)

@@ -5,7 +5,7 @@ test "a label is 1 to 32 letters, digits, hyphens and underscores" {
 
 test "any other label is refused" {
   label = each("", "-", "-a", "a b", "a=b", "é", "a\u{1b}", "x".repeat(33))
-  expect parse_command("{each("LOAD", "UNLOAD")} {label}") is none
+  expect parse_command("{each("LOAD", "UNLOAD", "PULL")} {label}") is none
 }
 
 test "every byte is tried in a label, in the first place and in a later one" {

@@ -150,13 +150,14 @@ spec fn refusal_for(carousel: Carousel, role: Role, command: Command) -> Refusal
   match command {
     :status => none
     :clear(_) if role is :operator => :not_allowed
-    :load(_, _) | :unload(_) | :turn(_) | :hold | :switch(_, _) if role is :station(_) =>
+    :load(_, _) | :unload(_) | :pull(_) | :turn(_) | :hold | :switch(_, _) if role is :station(_) =>
       :not_allowed
-    :load(_, _) | :unload(_) if carousel.is_turn_requested => :turn_requested
+    :load(_, _) | :unload(_) | :pull(_) if carousel.is_turn_requested => :turn_requested
     :switch(station, false) if carousel.is_turn_requested and carousel.waits_for(station) =>
       :turn_requested
     :load(_, _) if carousel.platens[dock] is not none => :occupied
-    :unload(label) if carousel.platens[dock]?.label != label => :not_at_dock
+    :unload(label) | :pull(label) if carousel.platens[dock]?.label != label => :not_at_dock
+    :unload(_) if carousel.platens[dock]?.todo is some(:steps([_, ..])) => :unfinished
     :clear(rotation) | :turn(rotation) if rotation < carousel.rotation => :stale
     :clear(rotation) | :turn(rotation) if rotation > carousel.rotation => :early
     else => none
@@ -217,12 +218,12 @@ pub fn Shop.run(edit self, role: Role, command: Command) {
   claim if has_turned(before, @carousel) { is_one_step_on(before, @carousel) }
   claim if not has_turned(before, @carousel) and @carousel.platens != before.platens {
     role is :operator
-      and command is :load(_, _) | :unload(_)
+      and command is :load(_, _) | :unload(_) | :pull(_)
       and every station: Station { @carousel.platens[station] == before.platens[station] }
   }
 
-  // **The dock.** An accepted LOAD fills the empty platen there, and an accepted UNLOAD takes off
-  // the shirt that it names. The carousel doesn't move under the operator's hands.
+  // **The dock.** An accepted LOAD fills the empty platen there, and an accepted UNLOAD or PULL
+  // takes off the shirt that it names. The carousel doesn't move under the operator's hands.
   claim if succeeds and command is :load(label, route) {
     before.platens[dock] is none
       and @carousel.platens[dock] is some(shirt)
@@ -230,11 +231,11 @@ pub fn Shop.run(edit self, role: Role, command: Command) {
       and if route is some(steps) { shirt.todo == :steps(steps) } else { shirt.todo is :no_route }
   }
 
-  claim if succeeds and command is :unload(label) {
+  claim if succeeds and command is :unload(label) | :pull(label) {
     before.platens[dock]?.label == label and @carousel.platens[dock] is none
   }
 
-  claim if command is :load(_, _) | :unload(_) { not has_turned(before, @carousel) }
+  claim if command is :load(_, _) | :unload(_) | :pull(_) { not has_turned(before, @carousel) }
 
   // No shirt is lost or doubled: an operator who counts each OK knows what's on the carousel.
   claim if succeeds {
@@ -242,7 +243,7 @@ pub fn Shop.run(edit self, role: Role, command: Command) {
       stock(@carousel, label)
         == stock(before, label)
           + Int(command is :load(loaded, _) and loaded == label)
-          - Int(command == :unload(label))
+          - Int(command == :unload(label) or command == :pull(label))
     }
   }
 
@@ -258,6 +259,7 @@ pub fn Shop.run(edit self, role: Role, command: Command) {
     (_, :status) => {}
     (:operator, :load(label, route)) => @carousel.load(label, route)
     (:operator, :unload(label)) => @carousel.unload(label)
+    (:operator, :pull(label)) => @carousel.pull(label)
     (:operator, :turn(rotation)) => @carousel.request_turn(rotation)
     (:operator, :hold) => @carousel.withdraw_request()
     (:operator, :switch(station, is_on)) => @carousel.switch(station, is_on)

@@ -13,6 +13,7 @@ type When = now | previous | next
 type Step =
   | load(Color, Plan)
   | unload(Color)
+  | pull(Color)
   | turn(When)
   | hold
   | switch(Number, Bool)
@@ -110,17 +111,20 @@ fn take_step(edit shop: Shop, edit model: Model, step: Step) {
         model.shirts[model.platen_at(0)] = ModelShirt { color, route }
       }
     }
-    :unload(color) => {
+    :unload(color) | :pull(color) => {
       is_there = model.shirt_at(0) == color.name
       answer = if model.is_requested {
         "turn_requested"
-      } else if is_there {
+      } else if not is_there {
+        "not_at_dock"
+      } else if step is :pull(_) or model.todo_at(0) is "" | " todo=done" {
         "OK"
       } else {
-        "not_at_dock"
+        "unfinished"
       }
 
-      expect send(edit shop, :operator, "UNLOAD {color.name}") == answer
+      keyword = if step is :pull(_) { "PULL" } else { "UNLOAD" }
+      expect send(edit shop, :operator, "{keyword} {color.name}") == answer
       if answer == "OK" { _ = model.shirts.swap_remove(model.platen_at(0)) }
     }
     :turn(when) => {
