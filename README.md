@@ -51,6 +51,7 @@ The first line is `OPERATOR`, or `STATION n`. Each line gets `OK` or `ERR reason
 | operator | `HOLD` | Withdraws that request, unless the turn has already happened |
 | operator | `ON n`, `OFF n` | Switches a station on or off. That never turns the carousel |
 | station | `CLEAR rotation` | Reports that it has finished and is out of the way |
+| station | `SPOIL rotation` | Reports just as `CLEAR` does, but for a misprint. It spoils the shirt in front of it, if there is one |
 | either | `STATUS` | Sends a `CAROUSEL` line like the operator's notice, five lines like `STATION 2 work red disconnected`, and then `OK` |
 
 | Reason | Meaning |
@@ -58,7 +59,7 @@ The first line is `OPERATOR`, or `STATION n`. Each line gets `OK` or `ERR reason
 | `stale`, `early` | That rotation is over, or hasn't begun. The line is discarded |
 | `turn_requested` | While a turn is pending, the dock can't be used, and a station whose duty is `work` or `pass` can't be switched off. Send `HOLD` first |
 | `occupied`, `not_at_dock` | The dock already has a shirt, or doesn't have that one |
-| `unfinished` | `UNLOAD` names the shirt at the dock, but it has steps left |
+| `spoiled`, `unfinished` | `UNLOAD` names the shirt at the dock, but it's spoiled, or else has steps left. `PULL` takes it off |
 | `taken` | That station is already connected, or 100 operators are |
 | `not_allowed` | The command belongs to the other role |
 | `syntax` | The line isn't a command |
@@ -67,7 +68,7 @@ A client is also sent a notice when it joins, and whenever that notice changes. 
 - **An operator** gets `ROTATION number dock=shirt turn=held|requested waiting=stations`.
 - **A station** gets `ROTATION number duty shirt`. Its duty is `work` (work on this shirt, and report), `pass` (leave it alone, and report), `clear` (it has reported), `skip` (the platen is empty) or `off`. The carousel waits for `work` and `pass` alike.
 
-If the shirt at the dock has a route, the operator's notice and the `CAROUSEL` line end with one more field. It's `todo=done`, or the steps left, as in `todo=2,1`. Each `STATION` line ends the same way for its own shirt. A station's notices have no such field.
+If the shirt at the dock has a route or is spoiled, the operator's notice and the `CAROUSEL` line end with one more field. It's `todo=spoiled`, or else `todo=done`, or the steps left, as in `todo=2,1`. Each `STATION` line ends the same way for its own shirt. A station's notices have no such field.
 
 To get past a station that has died, the operator sends `HOLD` and `OFF n`, looks to see that it's out of the way, and asks for the turn again.
 
@@ -81,6 +82,8 @@ A route lists the stations that must work on a shirt, in order. It's 1 to 20 sin
 A step is done when a `CLEAR` is accepted from a station whose duty at that moment is `work`, and in no other way. So one visit does one step at most, and a shirt that misses a step has to come round to that station again.
 - **A report sent while the station is off still stands, but does no step,** even if the station was told to work earlier in that rotation. It will be told to work on that shirt again on a later lap.
 - A station that is told `off` and hasn't done the work shouldn't send `CLEAR`. If it's switched on just before that arrives, the step counts as done.
+
+`SPOIL` spoils a shirt with or without a route, whatever the station's duty, even after a `CLEAR`. Nothing undoes that, and every station then passes the shirt. But if that `CLEAR` has let the carousel turn, the `SPOIL` is stale, so a station should check its print before it reports.
 
 ## What's proved
 **The carousel,** for every sequence of commands (src/shop.stet and src/carousel.stet):

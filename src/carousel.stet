@@ -29,6 +29,7 @@ pub type Route = List<Station> where 1 <= it.size <= 20
 pub type Todo =
   | no_route              // Every station works on it, on every lap.
   | steps(List<Station>)  // The rest of its route. It's finished when this is empty.
+  | spoiled               // It was misprinted, and nothing undoes that.
 
 pub data Shirt { label: Label, todo: Todo }
 
@@ -36,6 +37,7 @@ fn Shirt.is_due_at(self, station: Station) -> Bool {
   match @todo {
     :no_route => true
     :steps(steps) => steps.first() == station
+    :spoiled => false
   }
 }
 
@@ -60,7 +62,7 @@ pub type Carousel {
   pub readonly platens: [Shirt?; platen_count] = [none; platen_count],
   // By station. They start on, so that the carousel only passes one if the operator says so.
   pub readonly is_on: [Bool; platen_count] = [true; platen_count],
-  // The last rotation that each station reported clear for. A turn leaves these out of date, so
+  // The last rotation that each station reported for. A turn leaves these out of date, so
   // there's nothing to reset.
   pub readonly reported: [Rotation?; platen_count] = [none; platen_count],
   // Whether the operator has finished at the dock, and asked for this rotation to end.
@@ -70,12 +72,12 @@ pub type Carousel {
   claim every station: Station {
     if @reported[station] is some(rotation) { rotation <= @rotation }
   }
-  claim every method except [report_clear] { @reported == old @reported }
+  claim every method except [report_clear, report_spoiled] { @reported == old @reported }
   claim every method except [turn_if_ready] {
     @rotation == old @rotation
       and every station: Station { @platens[station]?.label == (old @platens[station])?.label }
   }
-  claim every method except [turn_if_ready, report_clear] {
+  claim every method except [turn_if_ready, report_clear, report_spoiled] {
     every station: Station { @platens[station] == old @platens[station] }
   }
 
@@ -139,6 +141,7 @@ pub fn Carousel.unload(edit self, label: Label) {
   match @reach_for(label).todo {
     :no_route | :steps([]) => @platens[dock] = none
     :steps(_) => fail Refusal.unfinished
+    :spoiled => fail Refusal.spoiled
   }
 }
 
@@ -194,6 +197,13 @@ pub fn Carousel.report_clear(edit self, station: Station, rotation: Rotation) {
 
   @check_is_current(rotation)
   if @duty(station) is :work and edit @platens[station] is some(shirt) { shirt.finish_step() }
+  @reported[station] = rotation
+}
+
+// This spoils the shirt whatever the station's duty, even if it has already reported clear.
+pub fn Carousel.report_spoiled(edit self, station: Station, rotation: Rotation) {
+  @check_is_current(rotation)
+  if edit @platens[station] is some(shirt) { shirt.todo = :spoiled }
   @reported[station] = rotation
 }
 

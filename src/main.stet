@@ -33,6 +33,7 @@ claim never uses Carousel.unload except [Shop.run]
 claim never uses Carousel.pull except [Shop.run]
 claim never uses Carousel.switch except [Shop.run]
 claim never uses Carousel.report_clear except [Shop.run]
+claim never uses Carousel.report_spoiled except [Shop.run]
 claim never uses Carousel.request_turn except [Shop.run]
 claim never uses Carousel.withdraw_request except [Shop.run]
 claim never uses Carousel.turn_if_ready except [Shop.run]

@@ -64,7 +64,7 @@ test "neither role can use the other's commands" with scenarios {
       "one",
       "{each("LOAD red", "UNLOAD red", "PULL a", "TURN 1", "HOLD", "ON 1", "OFF 2")}\n",
     ) == "ERR not_allowed\n"
-    expect send("op", "CLEAR 1\n") == "ERR not_allowed\n"
+    expect send("op", "{each("CLEAR", "SPOIL")} 1\n") == "ERR not_allowed\n"
   })
 }
 
@@ -430,6 +430,7 @@ test "two shirts with one label each have their own progress" with scenarios {
     _ = go_on(2, 3)
     expect status_has("STATION 1 pass x connected todo=2")
     expect status_has("STATION 2 pass x connected todo=done")
+    expect_accepted("5", ["SPOIL 3"])  // Its platen is empty, so this spoils nothing.
 
     told = go_on(3, 8)
     expect told[0].contains("ROTATION 7 dock=x turn=held waiting=5 todo=done\n")
@@ -446,6 +447,63 @@ test "PULL takes off a shirt with the longest route, for a station that's off" w
     expect ask("op", "LOAD b 1") == "ERR occupied"
     for line in ["UNLOAD b", "PULL b"] { expect ask("op", line) == "ERR not_at_dock" }
     expect send("op", "PULL a\n") == "OK\nROTATION 1 dock=- turn=held waiting=-\n"
+  })
+}
+
+// ## Spoiled shirts
+
+test "a spoiled shirt is passed by all, and has to be pulled" with scenarios {
+  with_all_stations(() => {
+    expect_accepted("op", ["LOAD c 1,2", "TURN 1", "LOAD d", "TURN 2"])
+    expect ask("1", "SPOIL 1") == "ERR stale"
+    expect ask("1", "SPOIL 3") == "ERR early"
+    expect send("1", "SPOIL 2\n") == "OK\nROTATION 3 work d\n"
+    expect receive("2").ends_with("ROTATION 3 pass c\n")
+    expect status_has("STATION 1 work d connected")
+    expect status_has("STATION 2 pass c connected todo=spoiled")
+
+    expect_accepted("1", ["CLEAR 3", "SPOIL 3", "CLEAR 3"])
+    expect status_has("STATION 1 clear d connected todo=spoiled")
+
+    expect go_on(3, 7)[0].ends_with("ROTATION 7 dock=c turn=held waiting=5 todo=spoiled\n")
+    expect ask("op", "UNLOAD c") == "ERR spoiled"
+    for line in ["UNLOAD d", "PULL d"] { expect ask("op", line) == "ERR not_at_dock" }
+
+    expect_accepted("op", ["PULL c"])
+    expect send("op", "LOAD c\n") == "OK\nROTATION 7 dock=c turn=held waiting=5\n"
+  })
+}
+
+test "a station that's off can spoil its shirt" with scenarios {
+  with_all_stations(() => {
+    expect_accepted("op", ["LOAD a 2", "TURN 1", "OFF 1"])
+    expect_accepted("1", ["SPOIL 2"])
+    expect status_has("STATION 1 off a connected todo=spoiled")
+  })
+}
+
+test "a SPOIL that races with the turn spoils its own shirt or none, and never the next"
+    with scenarios {
+  with_all_stations(() => {
+    expect_accepted("op", ["LOAD a 2", "TURN 1", "LOAD b 1"])
+    _ = go_on(2, 3)
+    expect_accepted("op", ["LOAD c 1"])
+    expect_accepted("1", ["CLEAR 3"])
+    (answer, _, _) = simulate(
+      only: [],
+      () => tasks.all(
+        () => ask("1", "SPOIL 3"),
+        () => expect_accepted("2", ["CLEAR 3"]),
+        () => expect_accepted("op", ["TURN 3"]),
+      ),
+    )
+
+    expect answer is "OK" | "ERR stale"
+    expect status_has("STATION 1 work c connected todo=1")
+    expect status_has(
+      "STATION 2 pass b connected todo={if answer == "OK" { "spoiled" } else { "done" }}"
+    )
+    expect status_has("STATION 3 pass a connected todo=done")
   })
 }
 

@@ -11,6 +11,7 @@ pub type Command =
   | hold
   | switch(station: Station, is_on: Bool)
   | clear(Rotation)
+  | spoil(Rotation)
   | status
 
 // The words are this keyword, and then this number in decimal digits.
@@ -41,6 +42,7 @@ spec fn spells_command(words: [[u8]], command: Command) -> Bool {
     :hold => words == ["HOLD"]
     :switch(station, is_on) => says(words, if is_on { "ON" } else { "OFF" }, station)
     :clear(rotation) => says(words, "CLEAR", rotation)
+    :spoil(rotation) => says(words, "SPOIL", rotation)
     :status => words == ["STATUS"]
   }
 }
@@ -73,6 +75,7 @@ pub fn parse_command(line: [u8]) -> Command? {
     ["ON", number] => :switch(try parse_station(number), true)
     ["OFF", number] => :switch(try parse_station(number), false)
     ["CLEAR", number] => :clear(try parse_rotation(number))
+    ["SPOIL", number] => :spoil(try parse_rotation(number))
     ["STATUS"] => :status
     else => none
   }

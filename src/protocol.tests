@@ -28,7 +28,7 @@ expect parse_command("CLEAR 12") == :clear(12)
 
 test "a report or a turn has to name one rotation" {
   number = each("", "0", "-1", "1.0", "1 1", "18446744073709551617")
-  expect parse_command("{each("CLEAR", "TURN")} {number}") is none
+  expect parse_command("{each("CLEAR", "SPOIL", "TURN")} {number}") is none
 }
 
 expect parse_command("LOAD red") == :load("red", none)

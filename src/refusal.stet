@@ -5,6 +5,7 @@ pub type Refusal =
   | not_allowed     // The command belongs to the other role.
   | occupied        // The platen at the dock already has a shirt.
   | not_at_dock     // That shirt isn't at the dock.
+  | spoiled         // That shirt is spoiled.
   | unfinished      // That shirt has steps left.
   | turn_requested  // A turn is pending, so the dock and the stations it awaits are out of bounds.
   | stale           // That rotation is over.

@@ -142,14 +142,14 @@ pub fn Shop.leave(edit self, role: Role, ticket: Ticket) {
 spec fn has_turned(before: Carousel, after: Carousel) -> Bool { after.rotation != before.rotation }
 
 spec fn is_report(role: Role, command: Command, station: Station, rotation: Rotation) -> Bool {
-  role == :station(station) and command == :clear(rotation)
+  role == :station(station) and (command == :clear(rotation) or command == :spoil(rotation))
 }
 
 // Why README.md says that a command is refused, or none if it has to be accepted.
 spec fn refusal_for(carousel: Carousel, role: Role, command: Command) -> Refusal? {
   match command {
     :status => none
-    :clear(_) if role is :operator => :not_allowed
+    :clear(_) | :spoil(_) if role is :operator => :not_allowed
     :load(_, _) | :unload(_) | :pull(_) | :turn(_) | :hold | :switch(_, _) if role is :station(_) =>
       :not_allowed
     :load(_, _) | :unload(_) | :pull(_) if carousel.is_turn_requested => :turn_requested
@@ -157,9 +157,10 @@ spec fn refusal_for(carousel: Carousel, role: Role, command: Command) -> Refusal
       :turn_requested
     :load(_, _) if carousel.platens[dock] is not none => :occupied
     :unload(label) | :pull(label) if carousel.platens[dock]?.label != label => :not_at_dock
+    :unload(_) if carousel.platens[dock]?.todo is some(:spoiled) => :spoiled
     :unload(_) if carousel.platens[dock]?.todo is some(:steps([_, ..])) => :unfinished
-    :clear(rotation) | :turn(rotation) if rotation < carousel.rotation => :stale
-    :clear(rotation) | :turn(rotation) if rotation > carousel.rotation => :early
+    :clear(rotation) | :spoil(rotation) | :turn(rotation) if rotation < carousel.rotation => :stale
+    :clear(rotation) | :spoil(rotation) | :turn(rotation) if rotation > carousel.rotation => :early
     else => none
   }
 }
@@ -173,7 +174,7 @@ pub fn Shop.run(edit self, role: Role, command: Command) {
   spec before = old @carousel
 
   // **The barrier.** A turn never takes a shirt from a station that's on, unless that station has
-  // reported clear for this rotation, either earlier or in this very command. It's the stations
+  // reported for this rotation, either earlier or in this very command. It's the stations
   // that were on before the command that count, so no command can excuse one and turn as well.
   claim if has_turned(before, @carousel) {
     every station: Station {
@@ -185,7 +186,7 @@ pub fn Shop.run(edit self, role: Role, command: Command) {
   }
 
   // Only a request or a report sets a turn off, so switching a station never does.
-  claim if has_turned(before, @carousel) { command is :turn(_) | :clear(_) }
+  claim if has_turned(before, @carousel) { command is :turn(_) | :clear(_) | :spoil(_) }
 
   // **Reports.** One is recorded exactly when that station sends it for the current rotation.
   claim every station: Station {
@@ -264,6 +265,7 @@ pub fn Shop.run(edit self, role: Role, command: Command) {
     (:operator, :hold) => @carousel.withdraw_request()
     (:operator, :switch(station, is_on)) => @carousel.switch(station, is_on)
     (:station(station), :clear(rotation)) => @carousel.report_clear(station, rotation)
+    (:station(station), :spoil(rotation)) => @carousel.report_spoiled(station, rotation)
     else => fail Refusal.not_allowed
   }
 

@@ -18,10 +18,11 @@ type Step =
   | hold
   | switch(Number, Bool)
   | clear(Number, When)
+  | spoil(Number, When)
   | plug(Number)  // The station connects, or disconnects if it's connected.
   | finish  // Every station reports and the operator asks, so that runs reach later rotations.
 
-type ModelShirt { color: Color, route: Plan, steps_done: Int = 0 }
+type ModelShirt { color: Color, route: Plan, steps_done: Int = 0, is_spoiled: Bool = false }
 
 type Model {
   turns: Int = 0,
@@ -40,6 +41,7 @@ fn Model.shirt_at(self, place: Int) -> Text {
 
 fn Model.todo_at(self, place: Int) -> Text {
   shirt = @shirts.get(@platen_at(place)) else return ""
+  if shirt.is_spoiled { return " todo=spoiled" }
   if shirt.route.is_empty() { return "" }
   if shirt.steps_done == shirt.route.size { return " todo=done" }
   var field = " todo={shirt.route[shirt.steps_done]}"
@@ -52,6 +54,7 @@ fn Model.duty(self, station: Int) -> Text {
   if @off.has(station) { return "off" }
   shirt = @shirts.get(@platen_at(station)) else return "skip"
   if @cleared.has(station) { return "clear" }
+  if shirt.is_spoiled { return "pass" }
   if shirt.route.is_empty() or shirt.route.get(shirt.steps_done) == station {
     "work"
   } else {
@@ -119,6 +122,8 @@ fn take_step(edit shop: Shop, edit model: Model, step: Step) {
         "not_at_dock"
       } else if step is :pull(_) or model.todo_at(0) is "" | " todo=done" {
         "OK"
+      } else if model.todo_at(0) == " todo=spoiled" {
+        "spoiled"
       } else {
         "unfinished"
       }
@@ -148,6 +153,14 @@ fn take_step(edit shop: Shop, edit model: Model, step: Step) {
       expect send(edit shop, :station(station), "CLEAR {model.number(when)}") == model.answer(when)
       if when is :now {
         if model.duty(station) == "work" { model.shirts[model.platen_at(station)].steps_done += 1 }
+        model.cleared.add(station)
+      }
+    }
+    :spoil(station, when) => {
+      expect send(edit shop, :station(station), "SPOIL {model.number(when)}") == model.answer(when)
+      if when is :now {
+        platen = model.platen_at(station)
+        if edit model.shirts.get(platen) is some(shirt) { shirt.is_spoiled = true }
         model.cleared.add(station)
       }
     }

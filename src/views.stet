@@ -15,6 +15,7 @@ spec fn todo_words(platen: Shirt?) -> [u8] {
   shirt = platen else return ""
   match shirt.todo {
     :no_route => ""
+    :spoiled => " todo=spoiled"
     :steps([]) => " todo=done"
     :steps(steps) => " todo=" + steps.map(station => signed_decimal(station)).join(",")
   }
@@ -79,6 +80,7 @@ fn todo_field(platen: Shirt?) -> Text {
   shirt = platen else return ""
   match shirt.todo {
     :no_route => ""
+    :spoiled => " todo=spoiled"
     :steps([]) => " todo=done"
     :steps(steps) => " todo={steps.map(station => "{station}").join(",")}"
   }
