@@ -1,4 +1,4 @@
-// Runs a shift on the built server, with real sockets, five stations and as many operators as it
+// Runs two shifts on the built server, with real sockets, five stations and as many operators as it
 // allows. The program's path is in PROGRAM, and a free port in PORT.
 import exec
 import net
@@ -45,17 +45,21 @@ fn run_station(port: net.Port, station: Int) {
   while not read_line(edit client).contains(" skip ") {}
 }
 
+// Returns the operator's first notice for this rotation.
+fn read_notice(edit client: listener.Connection, rotation: Int) -> Text {
+  loop {
+    line = read_line(edit client)
+    if line.starts_with("ERR") { panic("the operator got {line}") }
+    if line.starts_with("ROTATION {rotation} ") { return line }
+  }
+}
+
 // Has to get every shirt back, in order.
 fn run_operator(port: net.Port) {
   socket = net.connect("127.0.0.1", port)
   var client = join(socket, "OPERATOR")
   for rotation in 1..=last_rotation {
-    var line = ""
-    while not line.starts_with("ROTATION {rotation} ") {
-      line = read_line(edit client)
-      if line.starts_with("ERR") { panic("the operator got {line}") }
-    }
-
+    line = read_notice(edit client, rotation)
     finished = if rotation > 6 { shirt(rotation - 6) } else { "-" }
     if not line.contains(" dock={finished} ") { panic("expected {finished} in {line}") }
     if rotation > 6 { client.send("UNLOAD {finished}\n") }
@@ -64,9 +68,83 @@ fn run_operator(port: net.Port) {
   }
 }
 
-fn main() {
+// ## A shift with routes
+
+const longest_route = "1,2,1,3,4,5,5,2,3,4,1,5,3,3,4,2,5,1,2,4"
+const routed_turns = 6000
+
+// A station worked on this shirt, or the operator took it off.
+data Event { rotation: Int, label: Text, action: Text }
+
+// Station 4 misprints each shirt whose number ends in 7.
+fn run_routed_station(port: net.Port, station: Int) -> List<Event> {
+  socket = net.connect("127.0.0.1", port)
+  var client = join(socket, "STATION {station}"), events = List<Event>()
+  loop {
+    line = read_line(edit client)
+    if line == "OK" { continue }
+    ["ROTATION", number, duty, label] =
+      line.words().list() else panic("station {station} got {line}")
+    rotation = number.to_int() else panic("station {station} got {line}")
+    if rotation > routed_turns { return events }
+
+    if duty == "work" { events.push(Event { rotation, label, action: "{station}" }) }
+    keyword = if duty == "work" and station == 4 and label.ends_with("7") {
+      "SPOIL"
+    } else {
+      "CLEAR"
+    }
+
+    if duty is "work" | "pass" { client.send("{keyword} {rotation}\n") }
+  }
+}
+
+// Keeps the carousel full, and goes only by what it's shown at the dock.
+fn run_routed_operator(port: net.Port) -> List<Event> {
+  socket = net.connect("127.0.0.1", port)
+  var client = join(socket, "OPERATOR"), events = List<Event>()
+  for rotation in 1..=routed_turns {
+    line = read_notice(edit client, rotation)
+    label = (line.cut_text(" dock=").1 else panic("no dock in {line}")).cut(' ').0
+    is_leaving = line.ends_with(" todo=done") or line.ends_with(" todo=spoiled")
+    if is_leaving {
+      action = if line.ends_with(" todo=done") { "UNLOAD" } else { "PULL" }
+      client.send("{action} {label}\n")
+      events.push(Event { rotation, label, action })
+    }
+
+    if is_leaving or label == "-" { client.send("LOAD {shirt(rotation)} {longest_route}\n") }
+    client.send("TURN {rotation}\n")
+  }
+
+  _ = read_notice(edit client, routed_turns + 1)
+  events
+}
+
+// Each shirt that came off had its whole route and no more, or nothing after its misprint.
+fn check_histories(events: [Event]) {
+  var histories = Map<Text, List<Text>>()
+  for event in events.sorted_by(event => event.rotation) {
+    histories.get_or_insert(event.label, []).push(event.action)
+  }
+
+  var left_on = 0
+  for label, actions in histories {
+    history = actions.join(",")
+    expected = if label.ends_with("7") { "1,2,1,3,4,PULL" } else { "{longest_route},UNLOAD" }
+    if not expected.starts_with(history) { panic("{label} had {history}") }
+    if history != expected { left_on += 1 }
+  }
+
+  // The route takes nine laps, so each platen has a new shirt at least every 54 turns.
+  if left_on > 6 or histories.size < routed_turns / 54 * 6 {
+    panic("{left_on} of {histories.size} shirts never came off")
+  }
+}
+
+// Runs `shift` on a server of its own.
+fn with_server<E>(port: net.Port, shift: fn() fails E) {
   program = Env.get("PROGRAM") else panic("PROGRAM isn't set")
-  port = settings.port("PORT") else panic("PORT isn't set")
   command = exec.any_program(program, ["--port", "{port}"])
   :started(server) = exec.start(command, exec.Start { output: :pipe, error: :inherit })
     else panic("the server didn't start")
@@ -77,11 +155,27 @@ fn main() {
   for _ in 0..99 { onlookers.push(net.connect("127.0.0.1", port)) }
   for socket in onlookers { _ = join(socket, "OPERATOR") }
 
-  _ = tasks.map_index(6, place => if place == 0 {
-    run_operator(port)
-  } else {
-    run_station(port, place)
+  shift()
+  if exec.stop(server, :term, 10s) is not :exited(0) { panic("the server didn't stop cleanly") }
+}
+
+fn main() {
+  port = settings.port("PORT") else panic("PORT isn't set")
+  with_server(port, () => {
+    _ = tasks.map_index(6, place => if place == 0 {
+      run_operator(port)
+    } else {
+      run_station(port, place)
+    })
   })
 
-  if exec.stop(server, :term, 10s) is not :exited(0) { panic("the server didn't stop cleanly") }
+  with_server(port, () => {
+    events = tasks.map_index(6, place => if place == 0 {
+      run_routed_operator(port)
+    } else {
+      run_routed_station(port, place)
+    })
+
+    check_histories(events.flat_map(seen => seen))
+  })
 }
