@@ -42,6 +42,8 @@ fn Shirt.is_due_at(self, station: Station) -> Bool {
 }
 
 fn Shirt.finish_step(edit self) {
+  proved require @todo is not :steps([])
+
   if edit @todo is :steps(steps) { steps.remove(0) }
 }
 
@@ -162,6 +164,12 @@ pub fn Carousel.duty(self, station: Station) -> Duty {
   claim (result is :clear) == (@needs(station) and @reported[station] == @rotation)
   claim (result is :skip) == (@is_on[station] and @platens[station] is none)
   claim (result is :off) == not @is_on[station]
+
+  // Nobody works on a shirt that is spoiled, finished or due elsewhere first.
+  claim if result is :work and @platens[station] is some(shirt) {
+    shirt.todo is not :spoiled
+      and if shirt.todo is :steps(steps) { steps.size > 0 and steps[0] == station }
+  }
 
   if not @is_on[station] { return :off }
   shirt = @platens[station] else return :skip

@@ -26,9 +26,14 @@ spec fn spells_role(words: [[u8]], role: Role) -> Bool {
   }
 }
 
+spec fn spells_step(digit: [u8], station: Station) -> Bool {
+  digit.size == 1 and digit[0] == '0' + station
+}
+
 // The word is the route's digits, with one comma between each two.
 spec fn spells_route(word: [u8], route: Route) -> Bool {
-  word.parts(',') == route.map(station => signed_decimal(station))
+  digits = word.parts(',')
+  digits.size == route.size and every i in 0..route.size { spells_step(digits[i], route[i]) }
 }
 
 spec fn spells_command(words: [[u8]], command: Command) -> Bool {
@@ -84,13 +89,23 @@ pub fn parse_command(line: [u8]) -> Command? {
 fn parse_station(word: Str) -> Station? { Station.of(try word.parse_digits(10)) }
 
 fn parse_route(word: Str) -> Route? {
+  claim every route: Route { (result == route) == spells_route(word, route) }
+
+  digits = word.split(',').list()
   var steps = List<Station>()
-  for digit in word.split(',') {
-    if digit.size != 1 { return none }
-    steps.push(try parse_station(digit))
+  for at, digit in digits {
+    invariant steps.size == at and every i in 0..at { spells_step(digits[i], steps[i]) }
+
+    steps.push(try parse_step(digit))
   }
 
   Route.of(steps)
+}
+
+fn parse_step(digit: Str) -> Station? {
+  claim every station: Station { (result == station) == spells_step(digit, station) }
+
+  if digit.size == 1 { parse_station(digit) } else { none }
 }
 
 fn parse_rotation(word: Str) -> Rotation? { Rotation.of(try word.parse_digits(10)) }

@@ -1,6 +1,6 @@
 // The state that all connections share, and what each command does to it.
 import shared_state { SharedState }
-import ./carousel { Carousel, Rotation, Label, Shirt, Station, dock, is_one_step_on, platen_count }
+import ./carousel { Carousel, Rotation, Label, Shirt, Station, dock, platen_count }
 import ./protocol { Command, Role }
 import ./refusal { Refusal }
 
@@ -141,6 +141,11 @@ pub fn Shop.leave(edit self, role: Role, ticket: Ticket) {
 
 spec fn has_turned(before: Carousel, after: Carousel) -> Bool { after.rotation != before.rotation }
 
+// What is now on the platen that stood at this place. It follows the platen, and not a label.
+spec fn same_platen(before: Carousel, after: Carousel, place: Int) -> Shirt? {
+  after.platens[(place + Int(has_turned(before, after))).floor_mod(platen_count)]
+}
+
 spec fn is_report(role: Role, command: Command, station: Station, rotation: Rotation) -> Bool {
   role == :station(station) and (command == :clear(rotation) or command == :spoil(rotation))
 }
@@ -216,11 +221,43 @@ pub fn Shop.run(edit self, role: Role, command: Command) {
   claim @carousel.is_turn_requested == (is_wanted and not has_turned(before, @carousel))
 
   // **Shirts.** They move a step with each turn, and otherwise only come and go at the dock.
-  claim if has_turned(before, @carousel) { is_one_step_on(before, @carousel) }
-  claim if not has_turned(before, @carousel) and @carousel.platens != before.platens {
-    role is :operator
-      and command is :load(_, _) | :unload(_) | :pull(_)
-      and every station: Station { @carousel.platens[station] == before.platens[station] }
+  claim if has_turned(before, @carousel) { @carousel.rotation == before.rotation + 1 }
+  claim every station: Station {
+    same_platen(before, @carousel, station)?.label == before.platens[station]?.label
+  }
+
+  claim if same_platen(before, @carousel, dock) != before.platens[dock] {
+    role is :operator and command is :load(_, _) | :unload(_) | :pull(_)
+  }
+
+  // **Progress.** A shirt changes only by a report for this rotation from the station that it's at.
+  // A SPOIL spoils it, and a CLEAR does one step if that station's duty was `work`.
+  claim every station: Station {
+    if before.platens[station] is some(was)
+        and same_platen(before, @carousel, station) is some(now) {
+      if not is_report(role, command, station, before.rotation) {
+        now.todo == was.todo
+      } else if command is :spoil(_) {
+        now.todo is :spoiled
+      } else if before.duty(station) is :work and was.todo is :steps(steps) {
+        now.todo is :steps(left) and steps == [station] + left
+      } else {
+        now.todo == was.todo
+      }
+    }
+  }
+
+  // A misprint is never forgotten, and a station that repeats itself can't skip a shirt's step.
+  claim every place in 0..platen_count {
+    if before.platens[place]?.todo is some(:spoiled) and command is not :pull(_) {
+      same_platen(before, @carousel, place)?.todo is some(:spoiled)
+    }
+  }
+
+  claim every station: Station {
+    if before.reported[station] == before.rotation and command is not :spoil(_) {
+      same_platen(before, @carousel, station) == before.platens[station]
+    }
   }
 
   // **The dock.** An accepted LOAD fills the empty platen there, and an accepted UNLOAD or PULL

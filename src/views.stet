@@ -77,6 +77,10 @@ fn label(platen: Shirt?) -> Text {
 fn todo_field(platen: Shirt?) -> Text {
   claim result == todo_words(platen)
 
+  // No spoiled or unfinished shirt can pass for a good one.
+  claim (result == " todo=done") == (platen?.todo is some(:steps([])))
+  claim (result == "") == (platen?.todo is none | some(:no_route))
+
   shirt = platen else return ""
   match shirt.todo {
     :no_route => ""
