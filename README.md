@@ -1,6 +1,6 @@
 # Carousel station barrier
 
-A TCP line server that simulates a screen-printing carousel. It turns only when every station that is on and has a shirt in front of it has reported clear for the current rotation.
+A TCP line server that simulates a screen-printing carousel. It turns only when every station that is on and has a shirt in front of it has reported for the current rotation. A shirt can have a route, and the operator is shown whether it's finished.
 
 The carousel has six platens. One stands at the dock, where the operator loads and unloads, and the others at stations 1 to 5. A turn moves each platen one step: dock → 1 → 2 → 3 → 4 → 5 → dock.
 
@@ -77,7 +77,7 @@ A station should start work only on a `work` notice, and only once in a rotation
 The server closes a connection whose first line it refuses. It gives no reason to a client that has stopped reading, speaks HTTP or TLS, or runs out of memory, or when it stops because it can't save its record. Otherwise it says why it's closing, with `BYE shutdown`, `BYE full`, `BYE idle` or `BYE too_long`.
 
 ## Routes
-A route lists the stations that must work on a shirt, in order. It's 1 to 20 single digits from 1 to 5, with one comma between each two, and may repeat a station or name one that is off. Only the station that is the shirt's next step is told `work`. The others are told `pass`, and so are all of them once it's finished. Every station works on a shirt that has no route, on every lap. Progress belongs to the shirt and not its label, and isn't kept across restarts.
+A route lists the stations that must work on a shirt, in order. It's 1 to 20 single digits from 1 to 5, with one comma between each two, and may repeat a station or name one that is off. Only the station that is the shirt's next step is told `work`. The others are told `pass`, and so are all of them once it's finished. Every station works on a shirt that has no route, on every lap, unless it's spoiled. Progress belongs to the shirt and not its label, and isn't kept across restarts.
 
 A step is done when a `CLEAR` is accepted from a station whose duty at that moment is `work`, and in no other way. So one visit does one step at most, and a shirt that misses a step has to come round to that station again.
 - **A report sent while the station is off still stands, but does no step,** even if the station was told to work earlier in that rotation. It will be told to work on that shirt again on a later lap.
@@ -87,14 +87,21 @@ A step is done when a `CLEAR` is accepted from a station whose duty at that mome
 
 ## What's proved
 **The carousel,** for every sequence of commands (src/shop.stet and src/carousel.stet):
-- A turn never takes a shirt from a station that is on and hasn't reported clear for this rotation.
-- Only a `TURN` or a `CLEAR` sets a turn off. Switching a station never does.
+- A turn never takes a shirt from a station that is on and hasn't reported for this rotation, with `CLEAR` or `SPOIL`.
+- Only a `TURN` or a report sets a turn off. Switching a station never does.
 - A report is recorded exactly when that station sends it for the current rotation. After a turn, every station that is on and has a shirt has to report again.
-- Each turn uses up the operator's request for that rotation. A turn that has been requested happens as soon as no station has work.
+- Each turn uses up the operator's request for that rotation. A turn that has been requested happens as soon as no station's duty is `work` or `pass`.
 - Connecting, disconnecting and refused commands do nothing to the carousel, and only an operator's `ON` or `OFF` switches a station.
 - A turn adds one to the rotation's number, and moves every shirt one step.
-- An accepted `LOAD` puts its shirt on the empty platen at the dock, and an accepted `UNLOAD` takes off the shirt that it names. Neither turns the carousel, and nothing else adds or removes a shirt.
-- A command is accepted unless one of the reasons in the table above applies, and then it's refused for that reason.
+- An accepted `LOAD` puts its shirt on the empty platen at the dock, and an accepted `UNLOAD` or `PULL` takes off the shirt that it names. None of them turns the carousel, and nothing else adds or removes a shirt.
+- A command is accepted unless one of the reasons in the table above applies, and then it's refused for that reason. So `UNLOAD` never takes a spoiled or unfinished shirt.
+
+**Each shirt's progress** (src/shop.stet, src/carousel.stet and src/views.stet):
+- A shirt starts unspoiled, with all of its route left to do. Its progress moves with its platen, whatever the labels.
+- Its next step is done exactly when the station that it's at sends `CLEAR` for this rotation while its duty is `work`. A station that has already reported can't do another.
+- It's spoiled exactly when the station that it's at sends `SPOIL` for this rotation, and it stays spoiled. Nothing else changes its progress.
+- No station's duty is `work` for a shirt that is spoiled, finished or due elsewhere first.
+- A shirt is shown as done exactly when it has a route, has no steps left and isn't spoiled.
 
 **Who is connected** (src/shop.stet and src/talk.stet):
 - Nobody is at first. Joining is refused exactly when that station is already connected, or 100 operators are.
@@ -105,7 +112,7 @@ A step is done when a `CLEAR` is accepted from a station whose duty at that mome
 - A line is read as a role or a command exactly when its words spell that one, and that's the one that is run. The server joins or runs nothing but the line that it has just read from that connection.
 - A connection joins at most once. Each later line that is read is acted on once, or not at all if its connection is cut off while it waits for the record to be saved. A command that parses makes one change to the shared state, which runs it once.
 - For any state, the text of each notice and of the `CAROUSEL` and `STATION` lines is as described above. The operator's list has just the stations that the carousel would wait for, and marks just those of them that are disconnected.
-- A station's duty is `work` exactly when the carousel would wait for it, and `off` exactly when it's switched off. Otherwise it's `skip` if the platen is empty, and `clear` if it isn't.
+- A station's duty is `work` or `pass` exactly when the carousel would wait for it: `work` if the shirt has no route or is due there next, and `pass` if not. It's `off` exactly when it's switched off. Otherwise it's `skip` if the platen is empty, and `clear` if it isn't.
 - No label can pass for `-`, or for another word or line.
 
 **Restarts** (src/record.stet, src/shop.stet and src/talk.stet):
@@ -121,13 +128,13 @@ The compiler checks that only joining, leaving, running a line and reserving num
 - The rotation's number and the count of joins don't overflow.
 
 ## What's only tested
-- Which labels are allowed, the limit of 256 bytes on a line, and the words `OK`, `ERR` and `BYE` with their reasons.
+- Which labels are allowed, the limits of 20 steps on a route and 256 bytes on a line, and the words `OK`, `ERR` and `BYE` with their reasons.
 - That `talk.change`, which every change goes through, makes the edit that it's given just once.
 - That replies arrive in order, and that each client gets its latest notice, through generated sessions, races, disconnects, slow readers and shutdown, on a simulated network.
 - That a connection is dropped after 60 s if it goes silent before it joins or in the middle of a line, or if it stops reading. When a station is dropped, the operator is told, the carousel still waits, and another connection can take its number.
 - That a full server says `BYE full` to a newcomer and keeps its quiet clients, but makes room by closing a connection that hasn't joined. These tests give it room for three connections. The real number depends on the machine's limits on open files and memory.
 - That those parts add up across restarts: each run starts above all that was told before, by at most 1,000, and an earlier report is stale. The simulated runs end in kills, power cuts and shutdowns, and meet slow, full and failing disks. The built server is also killed after 2,500 turns, and has its folder removed.
 - That the server exits with 1 if another has its folder, or its record is damaged or can't be read or saved.
-- A shift of 5,000 shirts on real sockets, with five stations and 100 operators.
+- A shift of 5,000 shirts on real sockets, with five stations and 100 operators, and another of 6,000 turns with 20-step routes and misprints.
 
 Commands, refusals and notices are also compared with a plain model, in case a claim is wrong.
