@@ -1,8 +1,8 @@
 # Notes
 
 ## Open questions about the spec
-1. Should a `CLEAR` say whether the station did any work? If a station that was told `off` sends one, and the operator's `ON` gets there just before it, its duty by then is `work`. So the step is done, as the ticket says, though the shirt wasn't touched. README.md tells stations not to send such a report.
-2. Should there be a way to spoil a shirt after it has moved on? A `SPOIL` that follows the `CLEAR` which released the turn is stale, as the ticket says, so that shirt can still be shown as done.
+1. What should `QUIT` do when a pending turn is waiting for that station alone? The ticket gives it `OK`, but then the carousel either turns, against rule 9, or waits for a station that is off, against rule 3. So it gets `ERR turn_requested`, and the station stays on and connected. It can quit once it has reported, or the operator has sent `HOLD`.
+2. Should `QUIT` also be refused when that turn is waiting for other stations too, as `OFF` is? No rule below forbids it, so it's accepted, as the ticket says. But the last of the others' reports then turns the carousel, with no new `TURN`, though the station that quit may still be in the way. README.md tells stations to move clear first.
 
 ## Rules that must always hold
 1. The carousel never turns while a station that is on has a shirt in front of it and hasn't reported for this rotation, whether its duty is `work` or `pass`. A report is a `CLEAR` or a `SPOIL`.
@@ -13,12 +13,15 @@
 6. A station is told the current rotation and what is in front of it, and is told `work` or `pass` exactly when the carousel would wait for it. It's never told to work on a shirt that is spoiled, finished or due elsewhere first.
 7. A shirt comes or goes only at the dock, by an accepted `LOAD`, `UNLOAD` or `PULL` that names it, and never while a turn is pending.
 8. A station has at most one connection, and is shown as connected exactly while it has one. However that connection ends, its number is freed, and nobody else's place is.
-9. Switching a station off never turns the carousel.
+9. Switching a station off never turns the carousel, whether by `OFF` or by `QUIT`.
 10. A refused command changes nothing, and an accepted one is applied once.
 11. With `--data`, a report from an earlier run never counts, however that run ended. No client is told a rotation, and no command is run in one, until the record on disk is above it.
 12. A shirt is shown as done only if it isn't spoiled, and each step of its route was reported with `CLEAR`, in order, by that step's station, while its duty was `work` on that very shirt. One visit does one step at most.
 13. An accepted `SPOIL` spoils the shirt in front of its station, and no other. Nothing undoes that.
 14. `UNLOAD` never takes a shirt that is spoiled or has steps left. `PULL` takes it whatever its state.
+15. `QUIT` switches off no station but the one that sent it, and changes no shirt. It isn't a report, and leaves an earlier one standing.
+16. A station that has quit is listed in `quit=`, and stays off, until an operator's `ON` or `OFF` for it is accepted. No other station is listed.
+17. A station's number is free by the time that it reads `BYE quit`, and no line after its accepted `QUIT` is run.
 
 ## Other rules
 - The operator asks for each turn. The carousel never turns unasked.
@@ -28,6 +31,7 @@
 - A shirt that isn't unloaded goes round again, and if it has no route and isn't spoiled, each station works on it again. Two shirts may have the same label. Each has its own progress, but a late or repeated `UNLOAD` or `PULL` can't tell them apart.
 - A repeated `CLEAR`, `SPOIL` or `TURN` for the current rotation gets `OK`, and changes nothing.
 - A station that is off or faces an empty platen may still report. If it's switched on later in that rotation, its report stands, so it can't do a step until the shirt comes round again.
+- `CLEAR` doesn't say whether work was done, and a station can't spoil a shirt that has moved on. The owner has settled both, and README.md has to keep its warnings about them.
 - A station that is switched on with a shirt in front of it is needed at once, even if a turn is already pending.
 - Operators share one request to turn. Any of them can withdraw it, and it stands if the one who made it disconnects.
 - A notice describes the present. A client that falls behind may miss some, but always gets the latest.
@@ -35,7 +39,7 @@
 - When the server has no room for another connection, it closes one that hasn't joined within 5 s (or sooner, in a flood), or else turns the newcomer away. Either gets `BYE full`.
 - If several reasons for a refusal apply, `syntax` comes first, then `not_allowed`, then `turn_requested`. For `UNLOAD`, `not_at_dock` is next, then `spoiled`, then `unfinished`.
 - A line that a disconnect cuts short is discarded.
-- A station's number is freed when the server notices the disconnect, so one that reconnects at once may get `ERR taken`, and has to try again.
+- A station's number is freed when the server notices the disconnect, so one that reconnects at once, without having quit, may get `ERR taken`, and has to try again.
 - With `--data`, the server reserves numbers 100 at a time, and a restart skips what's left of them. A start that fails before it listens uses none.
 - Lines wait while the record is being saved, which is at the start and about every 100 turns. If the disk hangs, so do they.
 - The record is the file `next-rotation`. A folder without it counts as new and starts at 1, so before you delete it or restore an old copy, restart every station.
