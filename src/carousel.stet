@@ -56,13 +56,13 @@ pub type Duty =
   | pass   // It has a shirt to leave alone, and hasn't reported.
   | clear  // It has a shirt, and has reported.
   | skip   // Its platen is empty.
-  | off    // The operator has switched it off.
+  | off    // The operator has switched it off, or it has quit.
 
 pub type Carousel {
   pub readonly rotation: Rotation = 1,
   // What is on the platen that stands at each place.
   pub readonly platens: [Shirt?; platen_count] = [none; platen_count],
-  // By station. They start on, so that the carousel only passes one if the operator says so.
+  // By station. They start on, so that the carousel only passes one that has been switched off.
   pub readonly is_on: [Bool; platen_count] = [true; platen_count],
   // The last rotation that each station reported for. A turn leaves these out of date, so
   // there's nothing to reset.
@@ -187,6 +187,16 @@ pub fn Carousel.is_held_by(self, station: Station) -> Bool {
 pub fn Carousel.switch(edit self, station: Station, is_on: Bool) {
   if not is_on and @is_turn_requested and @is_held_by(station) { fail Refusal.turn_requested }
   @is_on[station] = is_on
+}
+
+// Switching off the only station that a pending turn is waiting for would turn the carousel, so
+// that one can't quit.
+pub fn Carousel.quit(edit self, station: Station) {
+  if @is_turn_requested and stations.filter(other => @is_held_by(other)) == [station] {
+    fail Refusal.turn_requested
+  }
+
+  @is_on[station] = false
 }
 
 fn Carousel.check_is_current(self, rotation: Rotation) {

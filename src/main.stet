@@ -32,6 +32,7 @@ claim never uses Carousel.load except [Shop.run]
 claim never uses Carousel.unload except [Shop.run]
 claim never uses Carousel.pull except [Shop.run]
 claim never uses Carousel.switch except [Shop.run]
+claim never uses Carousel.quit except [Shop.run]
 claim never uses Carousel.report_clear except [Shop.run]
 claim never uses Carousel.report_spoiled except [Shop.run]
 claim never uses Carousel.request_turn except [Shop.run]

@@ -507,6 +507,116 @@ test "a SPOIL that races with the turn spoils its own shirt or none, and never t
   })
 }
 
+// ## Quitting
+
+// Sends QUIT from a station that may have notices to read first.
+fn quit(connection: Str) {
+  _ = receive(connection)
+  expect last_words(connection, "QUIT\n") == "OK\nBYE quit\n"
+}
+
+test "only a station can quit, and only by saying so" with scenarios {
+  with_all_stations(() => {
+    expect ask("op", "QUIT") == "ERR not_allowed"
+    for line in ["QUIT 2", "quit"] { expect ask("2", line) == "ERR syntax" }
+    close("5")
+    wait(1s)
+    expect status_has("CAROUSEL 1 dock=- turn=held waiting=-")
+    expect status_has("STATION 2 skip - connected")
+    expect status_has("STATION 5 skip - disconnected")
+  })
+}
+
+test "a report still stands after its station quits" with scenarios {
+  with_all_stations(() => {
+    expect_accepted("op", ["LOAD a 1,1", "TURN 1"])
+    expect_accepted("1", ["CLEAR 2"])
+    quit("1")
+    expect status_has("STATION 1 off a disconnected todo=1")
+    expect_accepted("op", ["ON 1"])
+    expect status_has("CAROUSEL 2 dock=- turn=held waiting=-")
+    expect status_has("STATION 1 clear a disconnected todo=1")
+  })
+}
+
+test "QUIT isn't a report, and does no step" with scenarios {
+  with_all_stations(() => {
+    expect_accepted("op", ["LOAD a 1", "TURN 1"])
+    quit("1")
+    expect status_has("STATION 1 off a disconnected todo=1")
+    expect_accepted("op", ["ON 1"])
+    expect status_has("STATION 1 work a disconnected todo=1")
+  })
+}
+
+test "a station that's off can quit, and its later lines are discarded" with scenarios {
+  with_all_stations(() => {
+    expect_accepted("op", ["LOAD c", "TURN 1", "OFF 1"])
+    _ = receive("1")
+    expect last_words("1", "QUIT\nSPOIL 2\n") == "OK\nBYE quit\n"
+    expect status_has("STATION 1 off c disconnected")
+  })
+}
+
+test "a station that has quit can join again at once, even if the server was full" with scenarios {
+  with_one_free_slot(() => {
+    _ = send("two", "STATION 2\n")
+    quit("two")
+    expect send("again", "STATION 2\n") == "OK\nROTATION 1 off -\n"
+
+    // The end of the first connection doesn't take the number from the second.
+    wait(1m)
+    expect link_of(2) == "connected"
+  })
+}
+
+test "the only station that a pending turn is waiting for can't quit" with scenarios {
+  load = each("LOAD a", "LOAD a 2")  // Its duty is work, or pass.
+  (who, way_out, rotation) = each(("op", "HOLD", 2), ("1", "CLEAR 2", 3))
+  with_all_stations(() => {
+    expect_accepted("op", [load, "TURN 1", "TURN 2"])
+    expect ask("1", "QUIT") == "ERR turn_requested"
+    expect summary() == "2 dock=- turn=requested waiting=1"
+
+    expect_accepted(who, [way_out])
+    quit("1")
+    expect summary().starts_with("{rotation} dock=- turn=held ")
+  })
+}
+
+test "a station can quit while a pending turn is waiting for another" with scenarios {
+  with_two_shirts(() => {
+    quit("one")
+    _ = send("three", "STATION 3\n")
+    quit("three")
+    expect summary() == "3 dock=- turn=requested waiting=2"
+    expect send("two", "CLEAR 3\n") == "OK\nROTATION 4 work blue\n"
+  })
+}
+
+test "two stations that race to quit can't release a pending turn" with scenarios {
+  with_two_shirts(() => {
+    replies = simulate(only: [], () => tasks.map(["one", "two"], name => send(name, "QUIT\n")))
+    expect replies.sorted() == ["ERR turn_requested\n", "OK\nBYE quit\n"]
+    stayed = if replies[0].starts_with("ERR") { 1 } else { 2 }
+    expect summary() == "3 dock=- turn=requested waiting={stayed}"
+  })
+}
+
+test "a QUIT that races with a TURN either comes first or is refused" with scenarios {
+  with_all_stations(() => {
+    expect_accepted("op", ["LOAD a", "TURN 1"])
+    (answer, _) =
+      simulate(only: [], () => tasks.all(() => ask("1", "QUIT"), () => ask("op", "TURN 2")))
+    if answer == "OK\nBYE quit" {
+      expect summary() == "3 dock=- turn=held waiting=2"
+    } else {
+      expect answer == "ERR turn_requested"
+      expect summary() == "2 dock=- turn=requested waiting=1"
+    }
+  })
+}
+
 // ## Notices
 
 test "each station is told what a turn brings it" with scenarios {

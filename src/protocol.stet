@@ -12,6 +12,7 @@ pub type Command =
   | switch(station: Station, is_on: Bool)
   | clear(Rotation)
   | spoil(Rotation)
+  | quit
   | status
 
 // The words are this keyword, and then this number in decimal digits.
@@ -48,6 +49,7 @@ spec fn spells_command(words: [[u8]], command: Command) -> Bool {
     :switch(station, is_on) => says(words, if is_on { "ON" } else { "OFF" }, station)
     :clear(rotation) => says(words, "CLEAR", rotation)
     :spoil(rotation) => says(words, "SPOIL", rotation)
+    :quit => words == ["QUIT"]
     :status => words == ["STATUS"]
   }
 }
@@ -81,6 +83,7 @@ pub fn parse_command(line: [u8]) -> Command? {
     ["OFF", number] => :switch(try parse_station(number), false)
     ["CLEAR", number] => :clear(try parse_rotation(number))
     ["SPOIL", number] => :spoil(try parse_rotation(number))
+    ["QUIT"] => :quit
     ["STATUS"] => :status
     else => none
   }

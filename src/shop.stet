@@ -150,16 +150,23 @@ spec fn is_report(role: Role, command: Command, station: Station, rotation: Rota
   role == :station(station) and (command == :clear(rotation) or command == :spoil(rotation))
 }
 
+// A turn is pending, and is waiting for this station alone.
+spec fn is_last_awaited(carousel: Carousel, station: Station) -> Bool {
+  carousel.is_turn_requested
+    and every other: Station { carousel.waits_for(other) == (other == station) }
+}
+
 // Why README.md says that a command is refused, or none if it has to be accepted.
 spec fn refusal_for(carousel: Carousel, role: Role, command: Command) -> Refusal? {
   match command {
     :status => none
-    :clear(_) | :spoil(_) if role is :operator => :not_allowed
+    :clear(_) | :spoil(_) | :quit if role is :operator => :not_allowed
     :load(_, _) | :unload(_) | :pull(_) | :turn(_) | :hold | :switch(_, _) if role is :station(_) =>
       :not_allowed
     :load(_, _) | :unload(_) | :pull(_) if carousel.is_turn_requested => :turn_requested
     :switch(station, false) if carousel.is_turn_requested and carousel.waits_for(station) =>
       :turn_requested
+    :quit if role is :station(station) and is_last_awaited(carousel, station) => :turn_requested
     :load(_, _) if carousel.platens[dock] is not none => :occupied
     :unload(label) | :pull(label) if carousel.platens[dock]?.label != label => :not_at_dock
     :unload(_) if carousel.platens[dock]?.todo is some(:spoiled) => :spoiled
@@ -203,10 +210,12 @@ pub fn Shop.run(edit self, role: Role, command: Command) {
       }
   }
 
-  // Only the operator's accepted command for a station switches it.
+  // A station is switched only by the operator's accepted command for it, or by its own QUIT.
   claim every station: Station {
     if succeeds and role is :operator and command is :switch(named, is_on) and named == station {
       @carousel.is_on[station] == is_on
+    } else if succeeds and role == :station(station) and command is :quit {
+      not @carousel.is_on[station]
     } else {
       @carousel.is_on[station] == before.is_on[station]
     }
@@ -303,6 +312,7 @@ pub fn Shop.run(edit self, role: Role, command: Command) {
     (:operator, :switch(station, is_on)) => @carousel.switch(station, is_on)
     (:station(station), :clear(rotation)) => @carousel.report_clear(station, rotation)
     (:station(station), :spoil(rotation)) => @carousel.report_spoiled(station, rotation)
+    (:station(station), :quit) => @carousel.quit(station)
     else => fail Refusal.not_allowed
   }
 

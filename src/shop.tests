@@ -19,6 +19,7 @@ type Step =
   | switch(Number, Bool)
   | clear(Number, When)
   | spoil(Number, When)
+  | quit(Number)
   | plug(Number)  // The station connects, or disconnects if it's connected.
   | finish  // Every station reports and the operator asks, so that runs reach later rotations.
 
@@ -162,6 +163,15 @@ fn take_step(edit shop: Shop, edit model: Model, step: Step) {
         platen = model.platen_at(station)
         if edit model.shirts.get(platen) is some(shirt) { shirt.is_spoiled = true }
         model.cleared.add(station)
+      }
+    }
+    :quit(station) => {
+      answer = send(edit shop, :station(station), "QUIT")
+      if model.is_requested and model.waiting().trim_suffix("(disconnected)") == "{station}" {
+        expect answer == "turn_requested"
+      } else {
+        expect answer == "OK"
+        model.off.add(station)
       }
     }
     :plug(station) => if model.connected.swap_remove(station) is some(ticket) {

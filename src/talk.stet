@@ -108,10 +108,16 @@ pub fn handle_connection(edit connection: listener.Connection) {
   connection.idle_timeout = forever
   connection.read_timeout = partial_line_timeout
   serve(edit connection, member.role)
+
+  // The station has quit. It may join again as soon as it reads this, so its number is freed first.
+  _ = take member
+  connection.send("OK\nBYE quit\n")
 }
 
 // A notice describes the present, so a client that reads slowly skips ahead and needs no queue. A
 // station can't miss its work that way, because the carousel waits for it.
+//
+// This only returns once the client's QUIT has been accepted, and leaves that line unanswered.
 fn serve(edit connection: listener.Connection, role: Role) {
   var told = ""
   loop {
@@ -125,14 +131,18 @@ fn serve(edit connection: listener.Connection, role: Role) {
     line =
       connection.read_line_or(max_line_size, shop_changed, () => notice(role) != told) else continue
     wait_for_spare_number(edit connection)
-    connection.send(run_line(role, line) catch reason { error_line(reason) })
+    match run_line(role, line) catch reason { Outcome.reply(error_line(reason)) } {
+      :reply(text) => connection.send(text)
+      :has_quit => return
+    }
   }
 }
 
 fn error_line(reason: Refusal) -> Text { "ERR {reason.name}\n" }
 
-// Returns the reply.
-fn run_line(role: Role, line: [u8]) -> Text {
+type Outcome = reply(Text) | has_quit
+
+fn run_line(role: Role, line: [u8]) -> Outcome {
   claim before Shop.run(_, _, command) { protocol.parse_command(line) == command }
   claim if protocol.parse_command(line) is not none { Shop.run called } else { fails :syntax }
   claim if succeeds { Shop.run returned _ }
@@ -145,7 +155,11 @@ fn run_line(role: Role, line: [u8]) -> Text {
     claim Shop.run.calls.size == 1
 
     shop.run(role, command)
-    if command is :status { "{views.status(shop)}OK\n" } else { "OK\n" }
+    match command {
+      :status => Outcome.reply("{views.status(shop)}OK\n")
+      :quit => :has_quit
+      else => :reply("OK\n")
+    }
   })
 }
 
