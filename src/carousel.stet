@@ -64,6 +64,8 @@ pub type Carousel {
   pub readonly platens: [Shirt?; platen_count] = [none; platen_count],
   // By station. They start on, so that the carousel only passes one that has been switched off.
   pub readonly is_on: [Bool; platen_count] = [true; platen_count],
+  // Whether each station has quit since the operator last switched it.
+  pub readonly has_quit: [Bool; platen_count] = [false; platen_count],
   // The last rotation that each station reported for. A turn leaves these out of date, so
   // there's nothing to reset.
   pub readonly reported: [Rotation?; platen_count] = [none; platen_count],
@@ -187,6 +189,7 @@ pub fn Carousel.is_held_by(self, station: Station) -> Bool {
 pub fn Carousel.switch(edit self, station: Station, is_on: Bool) {
   if not is_on and @is_turn_requested and @is_held_by(station) { fail Refusal.turn_requested }
   @is_on[station] = is_on
+  @has_quit[station] = false
 }
 
 // Switching off the only station that a pending turn is waiting for would turn the carousel, so
@@ -197,6 +200,7 @@ pub fn Carousel.quit(edit self, station: Station) {
   }
 
   @is_on[station] = false
+  @has_quit[station] = true
 }
 
 fn Carousel.check_is_current(self, rotation: Rotation) {

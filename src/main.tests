@@ -515,6 +515,50 @@ fn quit(connection: Str) {
   expect last_words(connection, "QUIT\n") == "OK\nBYE quit\n"
 }
 
+test "shirts go past a station that has quit, and the operator is told so" with scenarios {
+  with_all_stations(() => {
+    quit("3")
+    expect receive("op") == "ROTATION 1 dock=- turn=held waiting=- quit=3\n"
+    expect status_has("STATION 3 off - disconnected")
+    expect send("op", "LOAD a 1,4\n")
+      == "OK\nROTATION 1 dock=a turn=held waiting=- quit=3 todo=1,4\n"
+
+    expect go_on(1, 4)[0].ends_with("ROTATION 4 dock=- turn=held waiting=- quit=3\n")
+    expect send("op", "TURN 4\n") == "OK\nROTATION 5 dock=- turn=held waiting=4 quit=3\n"
+    expect receive("4") == "ROTATION 5 work a\n"
+    expect go_on(5, 7)[0].ends_with("ROTATION 7 dock=a turn=held waiting=- quit=3 todo=done\n")
+  })
+}
+
+test "a station is listed until the operator switches it, even if it joins again" with scenarios {
+  with_all_stations(() => {
+    quit("4")
+    quit("2")
+    expect send("again", "STATION 2\n") == "OK\nROTATION 1 off -\n"
+    expect receive("op").ends_with("ROTATION 1 dock=- turn=held waiting=- quit=2,4\n")
+    expect summary() == "1 dock=- turn=held waiting=- quit=2,4"
+
+    expect send("op", "ON 2\n") == "OK\nROTATION 1 dock=- turn=held waiting=- quit=4\n"
+    expect receive("again") == "ROTATION 1 skip -\n"
+    expect send("op", "OFF 4\n") == "OK\nROTATION 1 dock=- turn=held waiting=-\n"
+    expect status_has("STATION 4 off - disconnected")
+  })
+}
+
+test "a shirt whose step is at a station that has quit comes back unfinished" with scenarios {
+  with_all_stations(() => {
+    quit("1")
+    expect_accepted("op", ["LOAD b 1,2", "TURN 1"])
+    told = go_on(2, 7)
+    expect told[2].contains("ROTATION 3 pass b\n")
+    expect told[0].ends_with("ROTATION 7 dock=b turn=held waiting=- quit=1 todo=1,2\n")
+    expect ask("op", "UNLOAD b") == "ERR unfinished"
+    expect send("op", "ON 1\nTURN 7\n")
+      .ends_with("ROTATION 8 dock=- turn=held waiting=1(disconnected)\n")
+    expect send("again", "STATION 1\n") == "OK\nROTATION 8 work b\n"
+  })
+}
+
 test "only a station can quit, and only by saying so" with scenarios {
   with_all_stations(() => {
     expect ask("op", "QUIT") == "ERR not_allowed"
@@ -554,6 +598,7 @@ test "a station that's off can quit, and its later lines are discarded" with sce
     expect_accepted("op", ["LOAD c", "TURN 1", "OFF 1"])
     _ = receive("1")
     expect last_words("1", "QUIT\nSPOIL 2\n") == "OK\nBYE quit\n"
+    expect status_has("CAROUSEL 2 dock=- turn=held waiting=- quit=1")
     expect status_has("STATION 1 off c disconnected")
   })
 }
@@ -572,7 +617,10 @@ test "a station that has quit can join again at once, even if the server was ful
 
 test "the only station that a pending turn is waiting for can't quit" with scenarios {
   load = each("LOAD a", "LOAD a 2")  // Its duty is work, or pass.
-  (who, way_out, rotation) = each(("op", "HOLD", 2), ("1", "CLEAR 2", 3))
+  (who, way_out, after) = each(
+    ("op", "HOLD", "2 dock=- turn=held waiting=- quit=1"),
+    ("1", "CLEAR 2", "3 dock=- turn=held waiting=2 quit=1"),
+  )
   with_all_stations(() => {
     expect_accepted("op", [load, "TURN 1", "TURN 2"])
     expect ask("1", "QUIT") == "ERR turn_requested"
@@ -580,7 +628,7 @@ test "the only station that a pending turn is waiting for can't quit" with scena
 
     expect_accepted(who, [way_out])
     quit("1")
-    expect summary().starts_with("{rotation} dock=- turn=held ")
+    expect summary() == after
   })
 }
 
@@ -589,7 +637,7 @@ test "a station can quit while a pending turn is waiting for another" with scena
     quit("one")
     _ = send("three", "STATION 3\n")
     quit("three")
-    expect summary() == "3 dock=- turn=requested waiting=2"
+    expect summary() == "3 dock=- turn=requested waiting=2 quit=1,3"
     expect send("two", "CLEAR 3\n") == "OK\nROTATION 4 work blue\n"
   })
 }
@@ -598,8 +646,8 @@ test "two stations that race to quit can't release a pending turn" with scenario
   with_two_shirts(() => {
     replies = simulate(only: [], () => tasks.map(["one", "two"], name => send(name, "QUIT\n")))
     expect replies.sorted() == ["ERR turn_requested\n", "OK\nBYE quit\n"]
-    stayed = if replies[0].starts_with("ERR") { 1 } else { 2 }
-    expect summary() == "3 dock=- turn=requested waiting={stayed}"
+    (stayed, left) = if replies[0].starts_with("ERR") { (1, 2) } else { (2, 1) }
+    expect summary() == "3 dock=- turn=requested waiting={stayed} quit={left}"
   })
 }
 
@@ -609,7 +657,7 @@ test "a QUIT that races with a TURN either comes first or is refused" with scena
     (answer, _) =
       simulate(only: [], () => tasks.all(() => ask("1", "QUIT"), () => ask("op", "TURN 2")))
     if answer == "OK\nBYE quit" {
-      expect summary() == "3 dock=- turn=held waiting=2"
+      expect summary() == "3 dock=- turn=held waiting=2 quit=1"
     } else {
       expect answer == "ERR turn_requested"
       expect summary() == "2 dock=- turn=requested waiting=1"

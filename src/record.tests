@@ -64,6 +64,15 @@ test "a report from before a restart is stale" {
   })
 }
 
+test "a restart forgets who has quit" {
+  with_data(() => {
+    expect send("one", "STATION 1\nQUIT\n") == "OK\nROTATION 1 skip -\nOK\nBYE quit\n"
+    restart_after(:stopped)
+    first = join_fresh_run("op")
+    expect send("one-2", "STATION 1\n") == "OK\nROTATION {first} skip -\n"
+  })
+}
+
 // ## However a run ends
 
 // Sends a TURN for each of these rotations, and returns the last rotation that the operator is

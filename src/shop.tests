@@ -29,6 +29,7 @@ type Model {
   turns: Int = 0,
   shirts: Map<Int, ModelShirt> = Map(),  // by platen
   off: Set<Int> = Set(),
+  quit: Set<Int> = Set(),
   cleared: Set<Int> = Set(),
   connected: Map<Int, Ticket> = Map(),  // by station
   is_requested: Bool = false,
@@ -73,6 +74,15 @@ fn Model.waiting(self) -> Text {
   }
 
   if names.is_empty() { "-" } else { names.join(",") }
+}
+
+fn Model.quit_list(self) -> Text {
+  var field = ""
+  for station in @quit.keys().sorted() {
+    field.add(if field == "" { " quit={station}" } else { ",{station}" })
+  }
+
+  field
 }
 
 fn Model.number(self, when: When) -> Int {
@@ -148,6 +158,7 @@ fn take_step(edit shop: Shop, edit model: Model, step: Step) {
       } else {
         expect answer == "OK"
         if is_on { model.off.swap_remove(station) } else { model.off.add(station) }
+        model.quit.swap_remove(station)
       }
     }
     :clear(station, when) => {
@@ -172,6 +183,7 @@ fn take_step(edit shop: Shop, edit model: Model, step: Step) {
       } else {
         expect answer == "OK"
         model.off.add(station)
+        model.quit.add(station)
       }
     }
     :plug(station) => if model.connected.swap_remove(station) is some(ticket) {
@@ -197,8 +209,9 @@ fn take_step(edit shop: Shop, edit model: Model, step: Step) {
 fn expect_same_views(shop: Shop, model: Model) {
   rotation = model.number(:now)
   turn = if model.is_requested { "requested" } else { "held" }
-  summary =
-    "{rotation} dock={model.shirt_at(0)} turn={turn} waiting={model.waiting()}" + model.todo_at(0)
+  summary = "{rotation} dock={model.shirt_at(0)} turn={turn} waiting={model.waiting()}"
+    + model.quit_list()
+    + model.todo_at(0)
   expect views.notice(shop, :operator) == "ROTATION {summary}\n"
 
   var status = "CAROUSEL {summary}\n"

@@ -42,6 +42,12 @@ spec fn waiting_word(shop: Shop) -> [u8] {
   holders.map(station => holder_word(shop, station)).join(",")
 }
 
+spec fn quit_words(carousel: Carousel) -> [u8] {
+  if every station: Station { not carousel.has_quit[station] } { return "" }
+  gone = stations.filter(station => carousel.has_quit[station])
+  " quit=" + gone.map(station => signed_decimal(station)).join(",")
+}
+
 spec fn summary_words(shop: Shop) -> [u8] {
   signed_decimal(shop.carousel.rotation)
     + " dock="
@@ -49,6 +55,7 @@ spec fn summary_words(shop: Shop) -> [u8] {
     + (if shop.carousel.is_turn_requested { " turn=requested" } else { " turn=held" })
     + " waiting="
     + waiting_word(shop)
+    + quit_words(shop.carousel)
     + todo_words(shop.carousel.platens[dock])
 }
 
@@ -102,12 +109,21 @@ fn waiting_for(shop: Shop) -> Text {
   if busy.is_empty() { "-" } else { busy.map(station => holder(shop, station)).join(",") }
 }
 
+// The stations that have quit, as in " quit=2,4". It's left out if there are none.
+fn quit_field(carousel: Carousel) -> Text {
+  claim result == quit_words(carousel)
+
+  gone = stations.filter(station => carousel.has_quit[station])
+  if gone.is_empty() { "" } else { " quit={gone.map(station => "{station}").join(",")}" }
+}
+
 fn summary(shop: Shop) -> Text {
   carousel = shop.carousel
   turn = if carousel.is_turn_requested { "requested" } else { "held" }
   at_dock = label(carousel.platens[dock])
+  quit = quit_field(carousel)
   todo = todo_field(carousel.platens[dock])
-  "{carousel.rotation} dock={at_dock} turn={turn} waiting={waiting_for(shop)}{todo}"
+  "{carousel.rotation} dock={at_dock} turn={turn} waiting={waiting_for(shop)}{quit}{todo}"
 }
 
 // A station's duty, and what is in front of it.
