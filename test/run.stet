@@ -1,5 +1,5 @@
-// Runs two shifts on the built server, with real sockets, five stations and as many operators as it
-// allows. The program's path is in PROGRAM, and a free port in PORT.
+// Runs three shifts on the built server, with real sockets, five stations and as many operators as
+// it allows. The program's path is in PROGRAM, and a free port in PORT.
 import exec
 import net
 import settings
@@ -142,6 +142,47 @@ fn check_histories(events: [Event]) {
   }
 }
 
+// ## A shift in which stations keep quitting
+
+fn expect_close(edit client: listener.Connection) {
+  line = read_line(edit client) catch :closed { return }
+  panic("expected the connection to close, but got {line}")
+}
+
+// Joins again as soon as it has read each BYE, before it has even closed that connection. If one of
+// the reports after its QUIT were run, it would get another reply.
+fn keep_quitting(port: net.Port, station: Int) {
+  var socket = net.connect("127.0.0.1", port)
+  var client = join(socket, "STATION {station}")
+  expect_line(edit client, "ROTATION 1 skip -")
+  for _ in 0..200 {
+    client.send("QUIT\n{"SPOIL 1\n".repeat(2000)}")
+    expect_line(edit client, "OK")
+    expect_line(edit client, "BYE quit")
+
+    next_socket = net.connect("127.0.0.1", port)
+    next_client = join(next_socket, "STATION {station}")
+    expect_close(edit client)
+
+    client = next_client
+    socket = next_socket
+    expect_line(edit client, "ROTATION 1 off -")
+  }
+}
+
+// Makes the operator's notice as long as it can be with all five stations listed.
+fn check_all_have_quit(port: net.Port) {
+  socket = net.connect("127.0.0.1", port)
+  var client = join(socket, "OPERATOR")
+  expect_line(edit client, "ROTATION 1 dock=- turn=held waiting=- quit=1,2,3,4,5")
+  client.send("LOAD {shirt(1)} {longest_route}\n")
+  expect_line(edit client, "OK")
+  expect_line(
+    edit client,
+    "ROTATION 1 dock={shirt(1)} turn=held waiting=- quit=1,2,3,4,5 todo={longest_route}",
+  )
+}
+
 // Runs `shift` on a server of its own.
 fn with_server<E>(port: net.Port, shift: fn() fails E) {
   program = Env.get("PROGRAM") else panic("PROGRAM isn't set")
@@ -177,5 +218,10 @@ fn main() {
     })
 
     check_histories(events.flat_map(seen => seen))
+  })
+
+  with_server(port, () => {
+    _ = tasks.map([1, 2, 3, 4, 5], station => keep_quitting(port, station))
+    check_all_have_quit(port)
   })
 }
