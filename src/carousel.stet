@@ -76,6 +76,10 @@ pub type Carousel {
   claim every station: Station {
     if @reported[station] is some(rotation) { rotation <= @rotation }
   }
+  // A station that is listed as having quit is off.
+  claim every station: Station {
+    if @has_quit[station] { not @is_on[station] }
+  }
   claim every method except [report_clear, report_spoiled] { @reported == old @reported }
   claim every method except [turn_if_ready] {
     @rotation == old @rotation

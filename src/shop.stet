@@ -66,6 +66,8 @@ fn Shop.new(recorded: Rotation?) -> Shop {
     start.platens[place] is none and start.is_on[place] and start.reported[place] is none
   }
 
+  claim every station: Station { not start.has_quit[station] }
+
   Shop { carousel: Carousel.new(recorded else 1), next_run: recorded }
 }
 
@@ -219,6 +221,25 @@ pub fn Shop.run(edit self, role: Role, command: Command) {
     } else {
       @carousel.is_on[station] == before.is_on[station]
     }
+  }
+
+  // **Quitting.** A station is listed from its own accepted QUIT until the operator switches it.
+  claim every station: Station {
+    if succeeds and role is :operator and command is :switch(named, _) and named == station {
+      not @carousel.has_quit[station]
+    } else if succeeds and role == :station(station) and command is :quit {
+      @carousel.has_quit[station]
+    } else {
+      @carousel.has_quit[station] == before.has_quit[station]
+    }
+  }
+
+  // A station that leaves doesn't move or change any shirt, or undo anyone's report or request.
+  claim if command is :quit {
+    @carousel.rotation == before.rotation
+      and @carousel.platens == before.platens
+      and @carousel.reported == before.reported
+      and @carousel.is_turn_requested == before.is_turn_requested
   }
 
   // **Requests.** Each turn uses up the operator's request for that rotation, which otherwise

@@ -81,6 +81,9 @@ pub fn handle_connection(edit connection: listener.Connection) {
   claim run_line.calls.size <= lines_read()
   claim if wait_for_spare_number never failed { run_line.calls.size == lines_read() }
 
+  // Nothing that follows an accepted QUIT is run.
+  claim before run_line(_, _) { not (run_line returned :has_quit) }
+
   // A connection acts, and is sent notices, only in the role that it joined.
   claim before Shop.run(_, role, _) {
     any join(_) returned member { member.role == role }
@@ -95,6 +98,11 @@ pub fn handle_connection(edit connection: listener.Connection) {
   claim if succeeds { leave.calls.size == Int(join returned _) }
   claim if fails { leave.calls.size == Int(join returned _) }
   claim before Shop.run(_, _, _) { leave never called }
+
+  // A station that has quit is sent nothing more until its number is free.
+  claim before listener.Connection.send(_, _) {
+    if run_line returned :has_quit { leave returned _ }
+  }
 
   connection.mark_idle()  // A shutdown doesn't wait for a connection that is between requests.
   first_line = connection.read_line(max_line_size)
@@ -148,6 +156,9 @@ fn run_line(role: Role, line: [u8]) -> Outcome {
   claim if succeeds { Shop.run returned _ }
   claim succeeds == (change returned _)
   claim change.calls.size <= 1
+  claim if succeeds {
+    (result is :has_quit) == (protocol.parse_command(line) is some(:quit))
+  }
 
   command = protocol.parse_command(line) else fail Refusal.syntax
   change(shop => {
