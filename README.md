@@ -52,12 +52,13 @@ The first line is `OPERATOR`, or `STATION n`. Each line gets `OK` or `ERR reason
 | operator | `ON n`, `OFF n` | Switches a station on or off. That never turns the carousel |
 | station | `CLEAR rotation` | Reports that it has finished and is out of the way |
 | station | `SPOIL rotation` | Reports just as `CLEAR` does, but for a misprint. It spoils the shirt in front of it, if there is one |
+| station | `QUIT` | Switches itself off and signs off. It gets `OK` and `BYE quit`, and its connection is closed |
 | either | `STATUS` | Sends a `CAROUSEL` line like the operator's notice, five lines like `STATION 2 work red disconnected`, and then `OK` |
 
 | Reason | Meaning |
 |-|-|
 | `stale`, `early` | That rotation is over, or hasn't begun. The line is discarded |
-| `turn_requested` | While a turn is pending, the dock can't be used, and a station whose duty is `work` or `pass` can't be switched off. Send `HOLD` first |
+| `turn_requested` | While a turn is pending, the dock can't be used, and a station whose duty is `work` or `pass` can't be switched off by `OFF`. The only station that the turn is still waiting for can't `QUIT` either. The operator has to send `HOLD` first |
 | `occupied`, `not_at_dock` | The dock already has a shirt, or doesn't have that one |
 | `spoiled`, `unfinished` | `UNLOAD` names the shirt at the dock, but it's spoiled, or else has steps left. `PULL` takes it off |
 | `taken` | That station is already connected, or 100 operators are |
@@ -68,13 +69,15 @@ A client is also sent a notice when it joins, and whenever that notice changes. 
 - **An operator** gets `ROTATION number dock=shirt turn=held|requested waiting=stations`.
 - **A station** gets `ROTATION number duty shirt`. Its duty is `work` (work on this shirt, and report), `pass` (leave it alone, and report), `clear` (it has reported), `skip` (the platen is empty) or `off`. The carousel waits for `work` and `pass` alike.
 
+If any stations have quit, the operator's notice and the `CAROUSEL` line list them after `waiting=`, lowest first, as in `quit=2,4`.
+
 If the shirt at the dock has a route or is spoiled, the operator's notice and the `CAROUSEL` line end with one more field. It's `todo=spoiled`, or else `todo=done`, or the steps left, as in `todo=2,1`. Each `STATION` line ends the same way for its own shirt. A station's notices have no such field.
 
 To get past a station that has died, the operator sends `HOLD` and `OFF n`, looks to see that it's out of the way, and asks for the turn again.
 
 A station should start work only on a `work` notice, and only once in a rotation. It can get the same notice again, after reconnecting or being switched back on. If it has already done that work, it just sends `CLEAR` again. Repeating a `CLEAR` is safe across a restart only with `--data`. Without it the numbers come again, and the repeat could let a new shirt pass unprinted.
 
-The server closes a connection whose first line it refuses. It gives no reason to a client that has stopped reading, speaks HTTP or TLS, or runs out of memory, or when it stops because it can't save its record. Otherwise it says why it's closing, with `BYE shutdown`, `BYE full`, `BYE idle` or `BYE too_long`.
+The server closes a connection whose first line it refuses. It gives no reason to a client that has stopped reading, speaks HTTP or TLS, or runs out of memory, or when it stops because it can't save its record. Otherwise it says why it's closing, with `BYE quit`, `BYE shutdown`, `BYE full`, `BYE idle` or `BYE too_long`.
 
 ## Routes
 A route lists the stations that must work on a shirt, in order. It's 1 to 20 single digits from 1 to 5, with one comma between each two, and may repeat a station or name one that is off. Only the station that is the shirt's next step is told `work`. The others are told `pass`, and so are all of them once it's finished. Every station works on a shirt that has no route, on every lap, unless it's spoiled. Progress belongs to the shirt and not its label, and isn't kept across restarts.
@@ -83,7 +86,14 @@ A step is done when a `CLEAR` is accepted from a station whose duty at that mome
 - **A report sent while the station is off still stands, but does no step,** even if the station was told to work earlier in that rotation. It will be told to work on that shirt again on a later lap.
 - A station that is told `off` and hasn't done the work shouldn't send `CLEAR`. If it's switched on just before that arrives, the step counts as done.
 
-`SPOIL` spoils a shirt with or without a route, whatever the station's duty, even after a `CLEAR`. Nothing undoes that, and every station then passes the shirt. But if that `CLEAR` has let the carousel turn, the `SPOIL` is stale, so a station should check its print before it reports.
+`SPOIL` spoils a shirt with or without a route, whatever the station's duty, even after a `CLEAR`. Nothing undoes that, and every station then passes the shirt. But if that `CLEAR` has let the carousel turn, the `SPOIL` is stale, so a station should check its print before it reports. The operator can still `PULL` the shirt.
+
+## Signing off
+A station that just disconnects is still on, so the next shirt stops there. One that sends `QUIT` is switched off, and shirts go past it. It may already be off. Lines after an accepted `QUIT` are discarded, and the station's number is free by the time that it reads `BYE quit`.
+
+`QUIT` isn't a report, and does no step. A report from earlier in that rotation still stands. The station stays off, even if it joins again, until an operator sends `ON n`. It's listed in `quit=` until an operator's `ON` or `OFF` for it is accepted, or the server restarts.
+- **A station should move out of the way before it quits,** since the carousel no longer waits for it, even for a turn that is already pending.
+- **It should read the reply before it disconnects.** Switching a station off never turns the carousel, so if a pending turn is waiting for that station alone, its `QUIT` gets `ERR turn_requested`, and it stays on and connected. It can quit once it has reported, or the operator has sent `HOLD`.
 
 ## What's proved
 **The carousel,** for every sequence of commands (src/shop.stet and src/carousel.stet):
@@ -91,7 +101,9 @@ A step is done when a `CLEAR` is accepted from a station whose duty at that mome
 - Only a `TURN` or a report sets a turn off. Switching a station never does.
 - A report is recorded exactly when that station sends it for the current rotation. After a turn, every station that is on and has a shirt has to report again.
 - Each turn uses up the operator's request for that rotation. A turn that has been requested happens as soon as no station's duty is `work` or `pass`.
-- Connecting, disconnecting and refused commands do nothing to the carousel, and only an operator's `ON` or `OFF` switches a station.
+- Connecting, disconnecting and refused commands do nothing to the carousel, and only an operator's `ON` or `OFF`, or its own `QUIT`, switches a station.
+- An accepted `QUIT` switches off the station that sent it, and no other. It doesn't turn the carousel, and changes no shirt, report or request to turn.
+- A station is listed as having quit from its accepted `QUIT` until an operator's `ON` or `OFF` for it is accepted, and at no other time. It's off for as long as it's listed.
 - A turn adds one to the rotation's number, and moves every shirt one step.
 - An accepted `LOAD` puts its shirt on the empty platen at the dock, and an accepted `UNLOAD` or `PULL` takes off the shirt that it names. None of them turns the carousel, and nothing else adds or removes a shirt.
 - A command is accepted unless one of the reasons in the table above applies, and then it's refused for that reason. So `UNLOAD` never takes a spoiled or unfinished shirt.
@@ -107,16 +119,17 @@ A step is done when a `CLEAR` is accepted from a station whose duty at that mome
 - Nobody is at first. Joining is refused exactly when that station is already connected, or 100 operators are.
 - Joining takes one place in the role that the line names, and leaving frees that place and no other, even if it's done twice. No command changes who is connected.
 - A connection runs commands only in the role that it joined, and only while it holds that place. It leaves once as it ends, and one that was refused frees nobody's place.
+- Once a connection's `QUIT` is accepted, no more of its lines are run, and it leaves before any further reply is written for it.
 
 **The lines** (src/protocol.stet, src/views.stet and src/talk.stet):
 - A line is read as a role or a command exactly when its words spell that one, and that's the one that is run. The server joins or runs nothing but the line that it has just read from that connection.
 - A connection joins at most once. Each later line that is read is acted on once, or not at all if its connection is cut off while it waits for the record to be saved. A command that parses makes one change to the shared state, which runs it once.
-- For any state, the text of each notice and of the `CAROUSEL` and `STATION` lines is as described above. The operator's list has just the stations that the carousel would wait for, and marks just those of them that are disconnected.
+- For any state, the text of each notice and of the `CAROUSEL` and `STATION` lines is as described above. `waiting=` has just the stations that the carousel would wait for, and marks just those of them that are disconnected. `quit=` has just those that are listed as having quit.
 - A station's duty is `work` or `pass` exactly when the carousel would wait for it: `work` if the shirt has no route or is due there next, and `pass` if not. It's `off` exactly when it's switched off. Otherwise it's `skip` if the platen is empty, and `clear` if it isn't.
 - No label can pass for `-`, or for another word or line.
 
 **Restarts** (src/record.stet, src/shop.stet and src/talk.stet):
-- A new shop is empty, with every station on, no reports and no turn pending. It's in the rotation that it's given, or 1, and opening a folder gives the rotation in its record, or 1 if it has none.
+- A new shop is empty, with every station on, none listed as having quit, no reports and no turn pending. It's in the rotation that it's given, or 1, and opening a folder gives the rotation in its record, or 1 if it has none.
 - The shop's limit on rotations only changes to a number that has just been saved in the record. That number is above the rotation that it was saved for, by at most 1,000.
 
 The compiler checks that only joining, leaving, running a line and reserving numbers change the shared state, that only `Shop.run` calls the methods that work the carousel, and that only opening the folder and reserving numbers use files. No index or conversion in the server's own code can fail.
@@ -132,6 +145,7 @@ The compiler checks that only joining, leaving, running a line and reserving num
 - That `talk.change`, which every change goes through, makes the edit that it's given just once.
 - That replies arrive in order, and that each client gets its latest notice, through generated sessions, races, disconnects, slow readers and shutdown, on a simulated network.
 - That a connection is dropped after 60 s if it goes silent before it joins or in the middle of a line, or if it stops reading. When a station is dropped, the operator is told, the carousel still waits, and another connection can take its number.
+- That an accepted `QUIT` gets `OK` and `BYE quit`, and its connection is then closed. On real sockets, five stations each quit and join again at once, 200 times.
 - That a full server says `BYE full` to a newcomer and keeps its quiet clients, but makes room by closing a connection that hasn't joined. These tests give it room for three connections. The real number depends on the machine's limits on open files and memory.
 - That those parts add up across restarts: each run starts above all that was told before, by at most 1,000, and an earlier report is stale. The simulated runs end in kills, power cuts and shutdowns, and meet slow, full and failing disks. The built server is also killed after 2,500 turns, and has its folder removed.
 - That the server exits with 1 if another has its folder, or its record is damaged or can't be read or saved.
