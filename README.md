@@ -97,8 +97,8 @@ A station that just disconnects is still on, so the next shirt stops there. One 
 
 ## What's proved
 **The carousel,** for every sequence of commands (src/shop.stet and src/carousel.stet):
-- A turn never takes a shirt from a station that is on and hasn't reported for this rotation, with `CLEAR` or `SPOIL`.
-- Only a `TURN` or a report sets a turn off. Switching a station never does.
+- A turn never takes a shirt from a station that is on and hasn't reported for this rotation, with `CLEAR` or `SPOIL`. That doesn't protect a station that has quit or been switched off, even if it's still in the way.
+- The carousel turns only in answer to a `TURN` or a report, and never to `ON`, `OFF` or `QUIT` itself. But a pending turn stops waiting for a station that quits, so the others' reports can then release it.
 - A report is recorded exactly when that station sends it for the current rotation. After a turn, every station that is on and has a shirt has to report again.
 - Each turn uses up the operator's request for that rotation. A turn that has been requested happens as soon as no station's duty is `work` or `pass`.
 - Connecting, disconnecting and refused commands do nothing to the carousel, and only an operator's `ON` or `OFF`, or its own `QUIT`, switches a station.
@@ -116,28 +116,31 @@ A station that just disconnects is still on, so the next shirt stops there. One 
 - A shirt is shown as done exactly when it has a route, has no steps left and isn't spoiled.
 
 **Who is connected** (src/shop.stet and src/talk.stet):
-- Nobody is at first. Joining is refused exactly when that station is already connected, or 100 operators are.
+- A new server has nobody connected. Joining is refused as `taken` exactly when that station is already connected, or 100 operators are. A client counts as connected until the server notices that it has gone.
 - Joining takes one place in the role that the line names, and leaving frees that place and no other, even if it's done twice. No command changes who is connected.
-- A connection runs commands only in the role that it joined, and only while it holds that place. It leaves once as it ends, and one that was refused frees nobody's place.
-- Once a connection's `QUIT` is accepted, no more of its lines are run, and it leaves before any further reply is written for it.
+- A connection runs commands only in the role that it joined, and only while it holds that place. It frees the place once, as it ends. One that was refused frees nobody's.
+- Once a connection's `QUIT` is accepted, no more of its lines are run, and its number is freed before it's sent any further reply.
 
 **The lines** (src/protocol.stet, src/views.stet and src/talk.stet):
-- A line is read as a role or a command exactly when its words spell that one, and that's the one that is run. The server joins or runs nothing but the line that it has just read from that connection.
-- A connection joins at most once. Each later line that is read is acted on once, or not at all if its connection is cut off while it waits for the record to be saved. A command that parses makes one change to the shared state, which runs it once.
+- A line is taken for a role or a command exactly when its words spell it. The server acts only on the line that it has just read from that connection.
+- A connection joins at most once. Each command that is read is run once, or not at all if its connection is cut off while it waits for the record to be saved.
 - For any state, the text of each notice and of the `CAROUSEL` and `STATION` lines is as described above. `waiting=` has just the stations that the carousel would wait for, and marks just those of them that are disconnected. `quit=` has just those that are listed as having quit.
 - A station's duty is `work` or `pass` exactly when the carousel would wait for it: `work` if the shirt has no route or is due there next, and `pass` if not. It's `off` exactly when it's switched off. Otherwise it's `skip` if the platen is empty, and `clear` if it isn't.
-- No label can pass for `-`, or for another word or line.
+- A label is never `-`, and has no space, `=` or line break, so it can't forge a field or a line. It can still be a word that the protocol uses, such as `work` or `disconnected`.
 
 **Restarts** (src/record.stet, src/shop.stet and src/talk.stet):
-- A new shop is empty, with every station on, none listed as having quit, no reports and no turn pending. It's in the rotation that it's given, or 1, and opening a folder gives the rotation in its record, or 1 if it has none.
-- The shop's limit on rotations only changes to a number that has just been saved in the record. That number is above the rotation that it was saved for, by at most 1,000.
+- A run starts empty, with every station on, none listed as having quit, no reports and no turn pending.
+- Opening the folder gives the rotation in its record, or 1 if it has none. That the server then starts there is only tested.
+- With `--data`, a run has a limit that its rotations stay below. The limit only changes to a number that has just been saved in the record, and each save reserves 1 to 1,000 numbers.
+
+It isn't proved that a report from an earlier run is stale. That's only tested, and depends on one server having the folder at a time. If the folder is replaced while a server is running, a second can start on it, and numbers can then come again (see REVIEWS.md).
 
 The compiler checks that only joining, leaving, running a line and reserving numbers change the shared state, that only `Shop.run` calls the methods that work the carousel, and that only opening the folder and reserving numbers use files. No index or conversion in the server's own code can fail.
 
-**Where the proofs stop.** They cover what a line does once it has been read, and the text of a notice. They don't show that every line gets read, or that a reply or a notice is ever sent. They take it on trust that Stet's libraries commit each change to the shared state whole, and one at a time. The carousel's claims are about its methods and `Shop.run`, so a new function in src/shop.stet or src/carousel.stet that writes its fields would need claims of its own. They don't cover a connection that is ended by a panic or by its limit on memory or processor time. A cleanup frees its place then, which is tested for the memory limit.
+**Where the proofs stop.** They cover what a line does once it has been read, and the text of a notice. They don't show that every line gets read, that a reply or a notice is ever sent, or that the one sent is the right one: `OK` just for an accepted command, and the notice for the present state. They take it on trust that Stet's libraries commit each change to the shared state whole, and one at a time. The carousel's claims are about its methods and `Shop.run`, so a new function in src/shop.stet or src/carousel.stet that writes its fields would need claims of its own. They don't cover a connection that is ended by a panic or by its limit on memory or processor time. A cleanup frees its place then, which is tested for the memory limit.
 
 ## What's checked at run time
-- With `--data`, every join and command checks that its rotation and the next are below the shop's limit. A line waits until they are, so this should never fail. Given that check, it's proved that none ends at or above the limit.
+- With `--data`, every join and command checks that its rotation and the next are below the run's limit. A line waits until they are, so this should never fail. Given that check, it's proved that none ends at or above the limit.
 - The rotation's number and the count of joins don't overflow.
 
 ## What's only tested
@@ -146,8 +149,8 @@ The compiler checks that only joining, leaving, running a line and reserving num
 - That replies arrive in order, and that each client gets its latest notice, through generated sessions, races, disconnects, slow readers and shutdown, on a simulated network.
 - That a connection is dropped after 60 s if it goes silent before it joins or in the middle of a line, or if it stops reading. When a station is dropped, the operator is told, the carousel still waits, and another connection can take its number.
 - That an accepted `QUIT` gets `OK` and `BYE quit`, and its connection is then closed. On real sockets, five stations each quit and join again at once, 200 times.
-- That a full server says `BYE full` to a newcomer and keeps its quiet clients, but makes room by closing a connection that hasn't joined. These tests give it room for three connections. The real number depends on the machine's limits on open files and memory.
-- That those parts add up across restarts: each run starts above all that was told before, by at most 1,000, and an earlier report is stale. The simulated runs end in kills, power cuts and shutdowns, and meet slow, full and failing disks. The built server is also killed after 2,500 turns, and has its folder removed.
+- That a full server says `BYE full` to a newcomer and keeps its quiet clients, but makes room by closing a connection that hasn't joined. These tests give it room for three connections. The real number depends on the machine's limits on open files and memory. They don't use `--data`, with which a burst of connections can stop a server whose limit on open files is under 256 (see REVIEWS.md).
+- That with `--data` each run starts above all that was told before, by at most 1,000, and an earlier report is stale. The simulated runs end in kills, power cuts and shutdowns, and meet slow, full and failing disks. The built server is also killed after 2,500 turns, and has its folder removed.
 - That the server exits with 1 if another has its folder, or its record is damaged or can't be read or saved.
 - A shift of 5,000 shirts on real sockets, with five stations and 100 operators, and another of 6,000 turns with 20-step routes and misprints.
 
