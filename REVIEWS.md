@@ -39,3 +39,25 @@ README.md or NOTES.md gives each of these, so they aren't counted as bugs. Each 
 - 200,000 pipelined turns with 100 operators, in 4 s, during which a station waited at most 13 ms. A slow reader got the latest notice. Stalled clients were dropped after 60 s, and quiet ones kept.
 - 60 kills and shutdowns while eight operators raced to turn. No rotation came again.
 - A record that was cut short, added to, doubled, deleted in use or reached through a link, and a second server on a link to the folder.
+
+## 2027-01-06, second review, at 22c6ff6
+No new bug was found. The code hasn't changed since the review above, so its two bugs and three cases still stand. They weren't tried again.
+
+### For the owner to decide
+README.md or NOTES.md names each of these gaps, so they aren't counted as bugs. Each was seen on the built server.
+1. **A client that closes without reading its replies can lose whole lines, even a `SPOIL`.** Send `LOAD a 1` and `TURN 1`. Station 1 sends `CLEAR 2`, then `SPOIL 2` in another write, and closes at once. With 50 to 100 µs between the writes, the misprint was shown as `todo=done` in 4 of 660 tries, and nothing was logged. A `QUIT` was lost the same way. An operator that sent 5,000 `HOLD` lines and `OFF 1` in one write, and closed, lost the `OFF` in all 20 tries (with 1,000 lines, in none). No `OK` was read for a lost line, and README.md says that reading every line isn't proved. But it tells a client to wait for the reply only after `QUIT`.
+2. **Without `--data`, or once `next-rotation` is deleted, a repeated report passes an unprinted shirt.** Restart the server, and send `LOAD blue 1`, `TURN 1` and `TURN 2`. Station 1 repeats its `CLEAR 2` from the last run. The carousel turns, and `blue` is shown as `todo=done`. The server prints no warning in either case, and running without `--data` is the default.
+3. **A shirt with no route can miss a station that has quit, and still unload as a good one.** Station 1 quits. Send `LOAD a`, and go on to rotation 7. `UNLOAD a` gets `OK`. `quit=1` is shown, but nothing marks the shirt.
+4. **A repeated `PULL` can throw out a good shirt with the same label.** With a spoiled `a` at the dock and an unspoiled `a` behind it, send `PULL a`, turn once, and repeat the `PULL a`. Both get `OK`, and both shirts are gone.
+5. **With a low limit on open files, operators can keep every station out.** At a limit of 128, 80 operators filled the server, and all five stations got `BYE full`. At 64 it took 40. At 256, all 100 operators and five stations fitted.
+
+The owner has settled that `CLEAR` doesn't say whether work was done, and both of README.md's warnings about that proved true. One more way leads to the double print: a station that's told `work`, quits, joins again and sends `CLEAR` is told to work on that shirt again a lap later.
+
+### What else was tried, on the built server
+- Long shifts: 580,000 shirts loaded by one operator and pulled by another, 100,000 turns with 20-step routes, misprints and `--data`, and 200,000 connections that joined and then quit or were reset. No client was dropped, the server stayed near 4 MB, and no files were left open.
+- Time, on the real clock: a line sent in pieces over 70 s, after 70 s of silence; 140 s of writes that each ended in the middle of a line; and the server paused for 70 s in the middle of a line. Every line was answered.
+- Slow readers with 60,000 `STATUS` replies backed up. Those that read 3 KB/s or more were kept. Those at 1 KB/s and 200 B/s were dropped, after 94 s and 61 s, though NOTES.md says "reads nothing". That's the server library's write timeout.
+- A save that took 70 s, with reports, a join and half a line waiting on it. All were answered afterwards. In 16 shutdowns on a slow disk, with a new server trying for the folder meanwhile, no two had it at once, and no rotation came again.
+- 100 operators flooding `STATUS`, `OFF` and `ON` while a station reported, and memory limits of 16 and 64 MB.
+- First lines sent a byte at a time, labels that are the protocol's own words or HTTP's, and mistyped routes such as `1, 2`.
+- Folders with odd names, `..`, trailing slashes and links, a leftover temporary file, and a record that's a folder or a link to a device. Each worked, or was refused with 1. A record that's a named pipe hangs the start without a message, but someone would have to put it there on purpose.
