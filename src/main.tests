@@ -615,6 +615,55 @@ test "a station that has quit can join again at once, even if the server was ful
   })
 }
 
+test "a station that hasn't reported can't quit, and the carousel waits for it" with scenarios {
+  with_all_stations(() => {
+    expect_accepted("op", ["LOAD a", "TURN 1"])
+    expect_accepted("1", ["CLEAR 2"])
+    expect_accepted("op", ["LOAD b", "TURN 2", "TURN 3"])
+    expect ask("op", "OFF 1") == "ERR turn_requested"
+    expect ask("1", "QUIT") == "ERR unreported"
+    expect_accepted("2", ["CLEAR 3"])
+    expect receive("op") == "ROTATION 3 dock=- turn=requested waiting=1\n"
+
+    expect send("1", "CLEAR 3\n") == "OK\nROTATION 4 skip -\n"
+    quit("1")
+    expect receive("op").ends_with("ROTATION 4 dock=- turn=held waiting=2,3 quit=1\n")
+  })
+}
+
+test "a station that is to pass can't quit either, whether or not a turn is pending"
+    with scenarios {
+  with_all_stations(() => {
+    expect_accepted("op", ["LOAD a 2", "TURN 1"])
+    expect send("1", "QUIT\n") == "ROTATION 2 pass a\nERR unreported\n"
+    expect_accepted("op", ["TURN 2"])
+    expect send("1", "QUIT\n") == "ERR unreported\n"
+    close("1")
+    expect receive("op") == "ROTATION 2 dock=- turn=requested waiting=1(disconnected)\n"
+  })
+}
+
+test "the lines after a refused QUIT are run" with scenarios {
+  with_all_stations(() => {
+    expect_accepted("op", ["LOAD a 1", "TURN 1"])
+    expect ask("1", "QUIT\nSPOIL 2\nQUIT") == "ERR unreported\nOK\nOK\nBYE quit"
+    expect status_has("CAROUSEL 2 dock=- turn=held waiting=- quit=1")
+    expect status_has("STATION 1 off a disconnected todo=spoiled")
+  })
+}
+
+test "a report may bring the next shirt at once, and then OFF lets the station quit"
+    with scenarios {
+  with_all_stations(() => {
+    expect_accepted("op", ["LOAD a", "TURN 1", "LOAD b 1", "TURN 2"])
+    expect send("1", "CLEAR 2\nQUIT\n").ends_with("OK\nROTATION 3 work b\nERR unreported\n")
+    expect_accepted("op", ["OFF 1"])
+    quit("1")
+    expect status_has("CAROUSEL 3 dock=- turn=held waiting=2 quit=1")
+    expect status_has("STATION 1 off b disconnected todo=1")
+  })
+}
+
 test "the only station that a pending turn is waiting for can't quit" with scenarios {
   load = each("LOAD a", "LOAD a 2")  // Its duty is work, or pass.
   (who, way_out, after) = each(
