@@ -199,6 +199,18 @@ pub fn Shop.run(edit self, role: Role, command: Command) {
     }
   }
 
+  // A wait for a station ends only with its own report, or with the operator's OFF while no turn is
+  // pending. So no run of commands can excuse a station first, and release that turn afterwards.
+  claim every station: Station {
+    if before.waits_for(station)
+        and (has_turned(before, @carousel) or not @carousel.waits_for(station)) {
+      is_report(role, command, station, before.rotation)
+        or (role is :operator
+          and command == :switch(station, false)
+          and not before.is_turn_requested)
+    }
+  }
+
   // Only a request or a report sets a turn off, so switching a station never does.
   claim if has_turned(before, @carousel) { command is :turn(_) | :clear(_) | :spoil(_) }
 
