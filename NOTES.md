@@ -1,8 +1,7 @@
 # Notes
 
 ## Open questions about the spec
-1. What should `QUIT` do when a pending turn is waiting for that station alone? The ticket gives it `OK`, but then the carousel either turns, against rule 9, or waits for a station that is off, against rule 3. So it gets `ERR turn_requested`, and the station stays on and connected. It can quit once it has reported, or the operator has sent `HOLD`.
-2. Should `QUIT` also be refused when that turn is waiting for other stations too, as `OFF` is? No rule below forbids it, so it's accepted, as the ticket says. But the last of the others' reports then turns the carousel, with no new `TURN`, though the station that quit may still be in the way. README.md tells stations to move clear first.
+None.
 
 ## Rules that must always hold
 1. The carousel never turns while a station that is on has a shirt in front of it and hasn't reported for this rotation, whether its duty is `work` or `pass`. A report is a `CLEAR` or a `SPOIL`.
@@ -22,6 +21,7 @@
 15. `QUIT` switches off no station but the one that sent it, and changes no shirt. It isn't a report, and leaves an earlier one standing.
 16. A station that has quit is listed in `quit=`, and stays off, until an operator's `ON` or `OFF` for it is accepted. No other station is listed.
 17. A station's number is free by the time that it reads `BYE quit`, and no line after its accepted `QUIT` is run.
+18. Nothing that a station sends, but its report, ends the carousel's wait for it.
 
 ## Other rules
 - The operator asks for each turn. The carousel never turns unasked.

@@ -52,13 +52,14 @@ The first line is `OPERATOR`, or `STATION n`. Each line gets `OK` or `ERR reason
 | operator | `ON n`, `OFF n` | Switches a station on or off. That never turns the carousel |
 | station | `CLEAR rotation` | Reports that it has finished and is out of the way |
 | station | `SPOIL rotation` | Reports just as `CLEAR` does, but for a misprint. It spoils the shirt in front of it, if there is one |
-| station | `QUIT` | Switches itself off and signs off. It gets `OK` and `BYE quit`, and its connection is closed |
+| station | `QUIT` | Switches itself off and signs off, unless its duty is `work` or `pass`. It gets `OK` and `BYE quit`, and its connection is closed |
 | either | `STATUS` | Sends a `CAROUSEL` line like the operator's notice, five lines like `STATION 2 work red disconnected`, and then `OK` |
 
 | Reason | Meaning |
 |-|-|
 | `stale`, `early` | That rotation is over, or hasn't begun. The line is discarded |
-| `turn_requested` | While a turn is pending, the dock can't be used, and a station whose duty is `work` or `pass` can't be switched off by `OFF`. The only station that the turn is still waiting for can't `QUIT` either. The operator has to send `HOLD` first |
+| `turn_requested` | While a turn is pending, the dock can't be used, and a station whose duty is `work` or `pass` can't be switched off by `OFF`. The operator has to send `HOLD` first |
+| `unreported` | A station whose duty is `work` or `pass` can't `QUIT`, whether or not a turn is pending |
 | `occupied`, `not_at_dock` | The dock already has a shirt, or doesn't have that one |
 | `spoiled`, `unfinished` | `UNLOAD` names the shirt at the dock, but it's spoiled, or else has steps left. `PULL` takes it off |
 | `taken` | That station is already connected, or 100 operators are |
@@ -92,13 +93,18 @@ A step is done when a `CLEAR` is accepted from a station whose duty at that mome
 A station that just disconnects is still on, so the next shirt stops there. One that sends `QUIT` is switched off, and shirts go past it. It may already be off. Lines after an accepted `QUIT` are discarded, and the station's number is free by the time that it reads `BYE quit`.
 
 `QUIT` isn't a report, and does no step. A report from earlier in that rotation still stands. The station stays off, even if it joins again, until an operator sends `ON n`. It's listed in `quit=` until an operator's `ON` or `OFF` for it is accepted, or the server restarts.
-- **A station should move out of the way before it quits,** since the carousel no longer waits for it, even for a turn that is already pending.
-- **It should read the reply before it disconnects.** Switching a station off never turns the carousel, so if a pending turn is waiting for that station alone, its `QUIT` gets `ERR turn_requested`, and it stays on and connected. It can quit once it has reported, or the operator has sent `HOLD`.
+
+While a station's duty is `work` or `pass`, its `QUIT` gets `ERR unreported`, whether or not a turn is pending. It stays on and connected, and its later lines are run as usual.
+- **A report may bring the next shirt at once,** so even a `QUIT` that comes straight after it can be refused.
+- **A station that can't do its work mustn't send `CLEAR` just to leave,** since the shirt would count as printed.
+
+Either way, the operator can switch it off with `OFF n`, after `HOLD` if a turn is pending, and then it can quit.
 
 ## What's proved
 **The carousel,** for every sequence of commands (src/shop.stet and src/carousel.stet):
-- A turn never takes a shirt from a station that is on and hasn't reported for this rotation, with `CLEAR` or `SPOIL`. That doesn't protect a station that has quit or been switched off, even if it's still in the way.
-- The carousel turns only in answer to a `TURN` or a report, and never to `ON`, `OFF` or `QUIT` itself. But a pending turn stops waiting for a station that quits, so the others' reports can then release it.
+- A turn never takes a shirt from a station that is on and hasn't reported for this rotation, with `CLEAR` or `SPOIL`. That doesn't protect a station that the operator has switched off, even if it's still in the way.
+- Once a station's duty is `work` or `pass`, the carousel waits for it until it reports, or the operator sends `OFF` for it while no turn is pending. Nothing else that any station sends ends that wait.
+- The carousel turns only in answer to a `TURN` or a report, and never to `ON`, `OFF` or `QUIT` itself.
 - A report is recorded exactly when that station sends it for the current rotation. After a turn, every station that is on and has a shirt has to report again.
 - Each turn uses up the operator's request for that rotation. A turn that has been requested happens as soon as no station's duty is `work` or `pass`.
 - Connecting, disconnecting and refused commands do nothing to the carousel, and only an operator's `ON` or `OFF`, or its own `QUIT`, switches a station.

@@ -196,13 +196,9 @@ pub fn Carousel.switch(edit self, station: Station, is_on: Bool) {
   @has_quit[station] = false
 }
 
-// Switching off the only station that a pending turn is waiting for would turn the carousel, so
-// that one can't quit.
+// A station that hasn't reported may still be in the way, so it can't switch itself off.
 pub fn Carousel.quit(edit self, station: Station) {
-  if @is_turn_requested and stations.filter(other => @is_held_by(other)) == [station] {
-    fail Refusal.turn_requested
-  }
-
+  if @is_held_by(station) { fail Refusal.unreported }
   @is_on[station] = false
   @has_quit[station] = true
 }

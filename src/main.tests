@@ -585,7 +585,7 @@ test "a report still stands after its station quits" with scenarios {
 
 test "QUIT isn't a report, and does no step" with scenarios {
   with_all_stations(() => {
-    expect_accepted("op", ["LOAD a 1", "TURN 1"])
+    expect_accepted("op", ["LOAD a 1", "TURN 1", "OFF 1"])
     quit("1")
     expect status_has("STATION 1 off a disconnected todo=1")
     expect_accepted("op", ["ON 1"])
@@ -664,25 +664,24 @@ test "a report may bring the next shirt at once, and then OFF lets the station q
   })
 }
 
-test "the only station that a pending turn is waiting for can't quit" with scenarios {
+test "HOLD doesn't let a station quit, but its report does" with scenarios {
   load = each("LOAD a", "LOAD a 2")  // Its duty is work, or pass.
-  (who, way_out, after) = each(
-    ("op", "HOLD", "2 dock=- turn=held waiting=- quit=1"),
-    ("1", "CLEAR 2", "3 dock=- turn=held waiting=2 quit=1"),
-  )
   with_all_stations(() => {
     expect_accepted("op", [load, "TURN 1", "TURN 2"])
-    expect ask("1", "QUIT") == "ERR turn_requested"
+    expect ask("1", "QUIT") == "ERR unreported"
     expect summary() == "2 dock=- turn=requested waiting=1"
+    expect_accepted("op", ["HOLD"])
+    expect ask("1", "QUIT") == "ERR unreported"
 
-    expect_accepted(who, [way_out])
+    expect_accepted("1", ["CLEAR 2"])
     quit("1")
-    expect summary() == after
+    expect summary() == "2 dock=- turn=held waiting=- quit=1"
   })
 }
 
 test "a station can quit while a pending turn is waiting for another" with scenarios {
   with_two_shirts(() => {
+    expect_accepted("one", ["CLEAR 3"])
     quit("one")
     _ = send("three", "STATION 3\n")
     quit("three")
@@ -694,22 +693,22 @@ test "a station can quit while a pending turn is waiting for another" with scena
 test "two stations that race to quit can't release a pending turn" with scenarios {
   with_two_shirts(() => {
     replies = simulate(only: [], () => tasks.map(["one", "two"], name => send(name, "QUIT\n")))
-    expect replies.sorted() == ["ERR turn_requested\n", "OK\nBYE quit\n"]
-    (stayed, left) = if replies[0].starts_with("ERR") { (1, 2) } else { (2, 1) }
-    expect summary() == "3 dock=- turn=requested waiting={stayed} quit={left}"
+    expect replies == ["ERR unreported\n", "ERR unreported\n"]
+    expect summary() == "3 dock=- turn=requested waiting=1,2"
   })
 }
 
-test "a QUIT that races with a TURN either comes first or is refused" with scenarios {
+test "a QUIT that races with the TURN that brings a shirt either comes first or is refused"
+    with scenarios {
   with_all_stations(() => {
-    expect_accepted("op", ["LOAD a", "TURN 1"])
+    expect_accepted("op", ["LOAD a"])
     (answer, _) =
-      simulate(only: [], () => tasks.all(() => ask("1", "QUIT"), () => ask("op", "TURN 2")))
+      simulate(only: [], () => tasks.all(() => ask("1", "QUIT"), () => ask("op", "TURN 1")))
     if answer == "OK\nBYE quit" {
-      expect summary() == "3 dock=- turn=held waiting=2 quit=1"
+      expect summary() == "2 dock=- turn=held waiting=- quit=1"
     } else {
-      expect answer == "ERR turn_requested"
-      expect summary() == "2 dock=- turn=requested waiting=1"
+      expect answer == "ERR unreported"
+      expect summary() == "2 dock=- turn=held waiting=1"
     }
   })
 }

@@ -8,5 +8,6 @@ pub type Refusal =
   | spoiled         // That shirt is spoiled.
   | unfinished      // That shirt has steps left.
   | turn_requested  // A turn is pending, so the dock and the stations it awaits are out of bounds.
+  | unreported      // The carousel would wait for this station's report, so it can't quit.
   | stale           // That rotation is over.
   | early           // That rotation hasn't begun.

@@ -152,12 +152,6 @@ spec fn is_report(role: Role, command: Command, station: Station, rotation: Rota
   role == :station(station) and (command == :clear(rotation) or command == :spoil(rotation))
 }
 
-// A turn is pending, and is waiting for this station alone.
-spec fn is_last_awaited(carousel: Carousel, station: Station) -> Bool {
-  carousel.is_turn_requested
-    and every other: Station { carousel.waits_for(other) == (other == station) }
-}
-
 // Why README.md says that a command is refused, or none if it has to be accepted.
 spec fn refusal_for(carousel: Carousel, role: Role, command: Command) -> Refusal? {
   match command {
@@ -168,7 +162,7 @@ spec fn refusal_for(carousel: Carousel, role: Role, command: Command) -> Refusal
     :load(_, _) | :unload(_) | :pull(_) if carousel.is_turn_requested => :turn_requested
     :switch(station, false) if carousel.is_turn_requested and carousel.waits_for(station) =>
       :turn_requested
-    :quit if role is :station(station) and is_last_awaited(carousel, station) => :turn_requested
+    :quit if role is :station(station) and carousel.waits_for(station) => :unreported
     :load(_, _) if carousel.platens[dock] is not none => :occupied
     :unload(label) | :pull(label) if carousel.platens[dock]?.label != label => :not_at_dock
     :unload(_) if carousel.platens[dock]?.todo is some(:spoiled) => :spoiled

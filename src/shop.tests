@@ -178,8 +178,8 @@ fn take_step(edit shop: Shop, edit model: Model, step: Step) {
     }
     :quit(station) => {
       answer = send(edit shop, :station(station), "QUIT")
-      if model.is_requested and model.waiting().trim_suffix("(disconnected)") == "{station}" {
-        expect answer == "turn_requested"
+      if model.is_awaited(station) {
+        expect answer == "unreported"
       } else {
         expect answer == "OK"
         model.off.add(station)
