@@ -1,4 +1,5 @@
 // These tests run the real main with --data, on a simulated disk.
+import io
 import tasks
 import server/scenarios {
   checkpoint, kill, power_loss, send_sigterm, set_disk_fault, start, wait, write_bytes,
@@ -160,6 +161,47 @@ test "a shutdown in the middle of a save is clean" {
     set_disk_fault(:ok)
     start([])
     _ = expect_to_follow("next", 100)
+  })
+}
+
+// ## When the folder is replaced
+
+const record_path = "shop/data/next-rotation"
+
+fn move(from: Path, to: Path) {
+  scenarios.main_host().run_function(() => io.rename(from, to) catch e { panic("{e}") })
+}
+
+fn read_record() -> Text {
+  scenarios.read_file(record_path) else panic("there's no record")
+}
+
+// Starts another server on the folder, for the connection with this name.
+fn start_rival(connection: Str) -> scenarios.HostProcess {
+  rival = scenarios.start_command("--port 7000 --data shop/data")
+  wait(1s)
+  scenarios.connect_to(connection, 7000)
+  rival
+}
+
+test "a server whose folder was replaced stops, and leaves the new one to its rival" {
+  with_data(() => {
+    expect join_fresh_run("op") == 1
+    copied = read_record()
+    move("shop/data", "shop/aside")
+    scenarios.write_file(record_path, copied)
+    rival = start_rival("rival")
+    expect turn("rival", join_fresh_run("rival"), 100) == 201
+
+    saved = read_record()
+    since = checkpoint()
+    expect turn("op", 1, 100) == 100
+    expect since.exit_codes() == [1] and since.was_logged("moved or replaced")
+    expect read_record() == saved
+
+    rival.signal(:kill)
+    start([])
+    _ = expect_to_follow("next", 201)
   })
 }
 
