@@ -169,7 +169,8 @@ test "a shutdown in the middle of a save is clean" {
 const record_path = "shop/data/next-rotation"
 
 fn move(from: Path, to: Path) {
-  scenarios.main_host().run_function(() => io.rename(from, to) catch e { panic("{e}") })
+  scenarios.main_host()
+    .run_function(() => io.rename(from, to, durable: false) catch e { panic("{e}") })
 }
 
 fn read_record() -> Text {
@@ -202,6 +203,51 @@ test "a server whose folder was replaced stops, and leaves the new one to its ri
     rival.signal(:kill)
     start([])
     _ = expect_to_follow("next", 201)
+  })
+}
+
+type Moved = folder | parent
+type Successor = nothing | copy_of_it | rival
+
+test "whenever its folder is taken away, a server writes nothing there and keeps to its numbers" (
+  turns: Turns,
+  moved: Moved,
+  successor: Successor,
+) {
+  with_data(() => {
+    reached = turn("op", join_fresh_run("op"), turns)
+    copied = read_record()
+    next_run = decode(copied) else panic("the record is damaged")
+    move(if moved is :folder { "shop/data" } else { "shop" }, "aside")
+    if successor is not :nothing { scenarios.write_file(record_path, copied) }
+    if successor is :rival {
+      _ = start_rival("rival")
+      expect turn("rival", join_fresh_run("rival"), 150) == next_run + 150
+    }
+
+    saved = scenarios.read_file(record_path)
+    since = checkpoint()
+    expect turn("op", reached, 250) < next_run
+    expect since.exit_codes() == [1] and since.was_logged("moved or replaced")
+    expect scenarios.read_file(record_path) == saved
+  })
+}
+
+test "a server whose folder is replaced in the middle of a save doesn't use those numbers" {
+  delay = each(0s, 1500ms)  // The save is then syncing the record, or the folder.
+  with_data(() => {
+    told = turn("op", join_fresh_run("op"), 98)
+    copied = read_record()
+    set_disk_fault(:slow(2s))
+    since = checkpoint()
+    expect send("op", "TURN {told}\n").starts_with("OK\nROTATION 100 ")
+    wait(delay + 600ms)
+    move("shop/data", "aside")
+    scenarios.write_file(record_path, copied)
+    _ = send("op", "TURN 100\n")
+    wait(10s)
+    expect not send("op", "").contains("ROTATION 101")
+    expect since.exit_codes() == [1] and read_record() == copied
   })
 }
 
