@@ -22,6 +22,7 @@ None.
 16. A station that has quit is listed in `quit=`, and stays off, until an operator's `ON` or `OFF` for it is accepted. No other station is listed.
 17. A station's number is free by the time that it reads `BYE quit`, and no line after its accepted `QUIT` is run.
 18. Nothing that a station sends, but its report, ends the carousel's wait for it.
+19. A server whose folder has been replaced writes nothing into the new one, and tells nobody a rotation that it hadn't already reserved.
 
 ## Other rules
 - The operator asks for each turn. The carousel never turns unasked.
@@ -43,3 +44,4 @@ None.
 - With `--data`, the server reserves numbers 100 at a time, and a restart skips what's left of them. A start that fails before it listens uses none.
 - Lines wait while the record is being saved, which is at the start and about every 100 turns. If the disk hangs, so do they.
 - The record is the file `next-rotation`. A folder without it counts as new and starts at 1, so before you delete it or restore an old copy, restart every station.
+- A folder counts as moved even if a link to it is left at its old name, or if it moved along with the server's working folder. One that is back in place by the next save doesn't.

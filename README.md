@@ -13,6 +13,8 @@ With `--data DIR`, rotation numbers go on across restarts, so a report from an e
 
 If the folder can't be read or written, its record is damaged or another server has it, the server says so on standard error and exits with 1 without listening. If it can't save its record later, it stops with 1.
 
+If the folder is moved or replaced while the server runs, the server writes nothing into the new one. It notices at its next save, within 100 turns, and says so on standard error and stops with 1, before it tells anyone a rotation that it hadn't already reserved. Moving a folder above it counts too. One limit remains: a server believes the record that it starts on. If that's missing, or was copied before the last save, numbers can come again, and an old report can count. So stop the server before you copy its folder, and restart every station before you use an older copy.
+
 ## Try it
 Connect from two terminals, with `nc 127.0.0.1 7000` or the like. You type the lines marked `>`.
 
@@ -138,10 +140,11 @@ Either way, the operator can switch it off with `OFF n`, after `HOLD` if a turn 
 - A run starts empty, with every station on, none listed as having quit, no reports and no turn pending.
 - Opening the folder gives the rotation in its record, or 1 if it has none. That the server then starts there is only tested.
 - With `--data`, a run has a limit that its rotations stay below. The limit only changes to a number that has just been saved in the record, and each save reserves 1 to 1,000 numbers.
+- Numbers are only used if the check that the folder is still in place passed after they were saved. That the check notices a moved or replaced folder is only tested.
 
-It isn't proved that a report from an earlier run is stale. That's only tested, and depends on one server having the folder at a time. If the folder is replaced while a server is running, a second can start on it, and numbers can then come again (see REVIEWS.md).
+It isn't proved that a report from an earlier run is stale. That's only tested, and depends on each run starting on the latest record.
 
-The compiler checks that only joining, leaving, running a line and reserving numbers change the shared state, that only `Shop.run` calls the methods that work the carousel, and that only opening the folder and reserving numbers use files. No index or conversion in the server's own code can fail.
+The compiler checks that only joining, leaving, running a line and reserving numbers change the shared state, that only `Shop.run` calls the methods that work the carousel, that only opening the folder and reserving numbers use files, and that reserving never writes by a path, but only into a folder that's already open. No index or conversion in the server's own code can fail.
 
 **Where the proofs stop.** They cover what a line does once it has been read, and the text of a notice. They don't show that every line gets read, that a reply or a notice is ever sent, or that the one sent is the right one: `OK` just for an accepted command, and the notice for the present state. They take it on trust that Stet's libraries commit each change to the shared state whole, and one at a time. The carousel's claims are about its methods and `Shop.run`, so a new function in src/shop.stet or src/carousel.stet that writes its fields would need claims of its own. They don't cover a connection that is ended by a panic or by its limit on memory or processor time. A cleanup frees its place then, which is tested for the memory limit.
 
@@ -157,6 +160,7 @@ The compiler checks that only joining, leaving, running a line and reserving num
 - That an accepted `QUIT` gets `OK` and `BYE quit`, and its connection is then closed. On real sockets, five stations each quit and join again at once, 200 times.
 - That a full server says `BYE full` to a newcomer and keeps its quiet clients, but makes room by closing a connection that hasn't joined. These tests give it room for three connections. The real number depends on the machine's limits on open files and memory. They don't use `--data`, with which a burst of connections can stop a server whose limit on open files is under 256 (see REVIEWS.md).
 - That with `--data` each run starts above all that was told before, by at most 1,000, and an earlier report is stale. The simulated runs end in kills, power cuts and shutdowns, and meet slow, full and failing disks. The built server is also killed after 2,500 turns, and has its folder removed.
+- That a server whose folder is moved or replaced, even in the middle of a save, writes nothing into the new one and stops with 1.
 - That the server exits with 1 if another has its folder, or its record is damaged or can't be read or saved.
 - A shift of 5,000 shirts on real sockets, with five stations and 100 operators, and another of 6,000 turns with 20-step routes and misprints.
 

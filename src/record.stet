@@ -8,22 +8,27 @@ import ./carousel { Rotation }
 // whatever is left.
 const block_size = 100
 
+const record_name = "next-rotation"
 const max_record_size = 64
 
 // The folder is this server's until its Record is dropped, or the process ends.
 pub type Record {
-  path: Path,
+  folder: io.Folder,  // It's held open, so a save can't land in another that has taken its name.
   lock: io.Lock,
+  path: Path,                    // what --data calls the folder
+  real_path: Text,               // where that led at the start
+  name: Text,                    // the record's name in the folder
   pub readonly first: Rotation,  // where this run starts
 }
 
-pub type Unusable = in_use(folder: Text) | damaged(path: Text)
+pub type Unusable = in_use(folder: Text) | damaged(path: Text) | replaced(folder: Text)
 
 pub Unusable is Shown {
   fn text(self) -> LogLine {
     match self {
       :in_use(folder) => "another server is using {folder}"
       :damaged(path) => "the record in {path} is damaged"
+      :replaced(folder) => "the folder {folder} has been moved or replaced"
     }
   }
 }
@@ -36,43 +41,65 @@ fn decode(contents: [u8]) -> Rotation? {
   if contents == encode(next_run) { next_run } else { none }
 }
 
-pub fn open(folder: Path) -> Record {
+pub fn open(path: Path) -> Record {
   // It starts where the record says, which it reads once no other server can change it.
-  claim before io.exists(_) { io.lock returned _ }
+  claim before io.Folder.exists(_, _) { io.Folder.lock returned _ }
   claim if succeeds {
-    (io.exists returned false and result.first == 1)
-      or any io.read(_, _) returned contents { contents == encode(result.first) }
+    (io.Folder.exists returned false and result.first == 1)
+      or any io.Folder.read(_, _, _) returned contents { contents == encode(result.first) }
   }
 
-  io.make_folders(folder)
-  lock = io.lock("{folder}/", 0s) catch io.Error { reason: :busy, .. } {
-    fail Unusable.in_use(folder.display())
+  folder = io.Folder.open_or_create(path)
+  lock = folder.lock(0s) catch io.Error { reason: :busy, .. } {
+    fail Unusable.in_use(path.display())
   }
 
-  // A link that leads nowhere exists, so it's an error and not a new folder.
-  path: Path = "{folder}/next-rotation"
-  first = if io.exists(path) {
-    decode(io.read(path, max_record_size)) else fail Unusable.damaged(path.display())
-  } else {
-    1
+  // The record may be a link to another file in the folder. One that leads nowhere exists, so it's
+  // an error and not a new folder.
+  real_path = io.real_path(path)
+  var name: Text = record_name, first: Rotation = 1
+  if folder.exists(name) {
+    name = io.real_path("{path}/{record_name}").trim_prefix("{real_path}/")
+    first =
+      decode(folder.read(name, max_record_size)) else fail Unusable.damaged(folder.name_of(name))
   }
 
   // This shows that the record can be written. It reserves nothing, so a server that then fails to
   // listen uses up no numbers, however often it's tried.
-  io.save(path, encode(first))
-  Record { path, lock, first }
+  folder.save(name, encode(first))
+  Record { folder, lock, path, real_path, name, first }
+}
+
+// Fails unless the next run would open this very folder. A relative path moves with the working
+// folder, so it also has to lead to the same place as it did.
+fn Record.check_is_in_place(self) {
+  is_same =
+    io.stat(@path) is some(named) and @folder.stat() is some(held) and named.is_same_file(held)
+  if not is_same or io.real_path(@path) != @real_path { fail Unusable.replaced(@path.display()) }
 }
 
 // Reserves this rotation and some after it, and returns the first that's left for the next run.
 // Only one task may call this, since of two saves at once the lower could land last.
 pub fn Record.reserve(self, rotation: Rotation) -> Rotation {
   claim if succeeds {
-    rotation < result <= rotation + 1000 and any io.save(path, saved, durable) returned _ {
-      path == @path and saved == encode(result) and durable
-    }
+    rotation < result <= rotation + 1000
+      and any io.Folder.save(_, name, saved, _, durable) returned _ {
+        name == @name and saved == encode(result) and durable
+      }
+  }
+
+  // Nothing is written by way of the folder's name, and a save only counts if the folder was still
+  // in place after it.
+  claim never uses files except [files.read, io.Folder.save]
+  claim if succeeds {
+    after io.Folder.save(_, _, _) returned _ { Record.check_is_in_place returned _ }
   }
 
   next_run = rotation.checked_add(block_size) else panic("no shop makes 2^63 turns")
-  io.save(@path, encode(next_run))
+
+  // If the folder was deleted, this gives a better reason than the save would.
+  @check_is_in_place()
+  @folder.save(@name, encode(next_run))
+  @check_is_in_place()
   next_run
 }

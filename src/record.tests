@@ -1,4 +1,5 @@
 // These tests run the real main with --data, on a simulated disk.
+import file_details
 import io
 import tasks
 import server/scenarios {
@@ -185,6 +186,16 @@ fn start_rival(connection: Str) -> scenarios.HostProcess {
   rival
 }
 
+// Turns to the end of what the server has reserved, where it has to stop. That resets the
+// connection, which loses unread notices, so the last two turns are asked for by themselves.
+fn expect_to_stop_below(next_run: Int, from: Int) {
+  since = checkpoint()
+  last = next_run - 2
+  expect turn("op", from, last - from) == last
+  expect turn("op", last, 2) < next_run
+  expect since.exit_codes() == [1] and since.was_logged("moved or replaced")
+}
+
 test "a server whose folder was replaced stops, and leaves the new one to its rival" {
   with_data(() => {
     expect join_fresh_run("op") == 1
@@ -195,9 +206,7 @@ test "a server whose folder was replaced stops, and leaves the new one to its ri
     expect turn("rival", join_fresh_run("rival"), 100) == 201
 
     saved = read_record()
-    since = checkpoint()
-    expect turn("op", 1, 100) == 100
-    expect since.exit_codes() == [1] and since.was_logged("moved or replaced")
+    expect_to_stop_below(101, from: 1)
     expect read_record() == saved
 
     rival.signal(:kill)
@@ -226,9 +235,7 @@ test "whenever its folder is taken away, a server writes nothing there and keeps
     }
 
     saved = scenarios.read_file(record_path)
-    since = checkpoint()
-    expect turn("op", reached, 250) < next_run
-    expect since.exit_codes() == [1] and since.was_logged("moved or replaced")
+    expect_to_stop_below(next_run, from: reached)
     expect scenarios.read_file(record_path) == saved
   })
 }
@@ -287,6 +294,18 @@ test "a server doesn't listen if its record is damaged, and leaves it as it is" 
 test "a record that can't be read isn't taken for a new folder" {
   scenarios.run(main.main, autostart: false, files: [("data/next-rotation/inside", "")], () => {
     expect_refusal("data", "data/next-rotation")
+  })
+}
+
+test "the record may be a link to another file in the folder" {
+  scenarios.run(main.main, autostart: false, files: [("data/kept", encode(500))], () => {
+    scenarios.main_host().run_function(() => {
+      file_details.make_symlink("kept", "data/next-rotation") catch e { panic("{e}") }
+    })
+
+    start(["--port", "8090", "--data", "data"])
+    expect join_fresh_run("op") == 500
+    expect scenarios.read_file("data/kept") == encode(600)
   })
 }
 

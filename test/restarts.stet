@@ -11,10 +11,12 @@ fn command(port: net.Port, folder: Str) -> exec.Command {
   exec.any_program(program, ["--port", "{port}", "--data", folder])
 }
 
+// It runs in shop, so that moving that folder leaves its path to its data as it was.
 fn start(port: net.Port) -> exec.Child {
-  options = exec.Start { output: :pipe, error: :inherit }
+  io.make_folders("shop")
+  options = exec.Start { output: :pipe, error: :inherit, folder: "shop" }
   :started(server) =
-    exec.start(command(port, "shop/data"), options) else panic("the server didn't start")
+    exec.start(command(port, "data"), options) else panic("the server didn't start")
   if Exec.stream(server, :output)?.next() is none { panic("the server didn't listen") }
   server
 }
@@ -50,8 +52,36 @@ fn operate(port: net.Port, lowest: Int, highest: Int, turns: Int) -> Int {
   first + turns
 }
 
+// Moves this folder aside under a running server, and starts a rival on a copy of its data.
+fn replace_folder(port: net.Port, moved: Path) {
+  server = start(port)
+  _ = operate(port, 1, 1, turns: 98)
+  io.rename(moved, "aside")
+  io.make_folders("shop/data")
+  io.copy_file(
+    if io.exists("aside/data") { "aside/data/next-rotation" } else { "aside/next-rotation" },
+    "shop/data/next-rotation",
+  )
+
+  rival = start(port + 1)
+  _ = operate(port + 1, 101, 101, turns: 100)
+  saved = io.read("shop/data/next-rotation")
+  if (operate(port, 99, 99, turns: 2) catch _ { 100 }) > 100 { panic("the server went on") }
+  if exec.wait_for_end(server) is not :exited(1) { panic("the server didn't stop with 1") }
+  if io.read("shop/data/next-rotation") != saved { panic("the server wrote to the new folder") }
+  _ = exec.stop(rival, :kill, 10s)
+
+  next_run = start(port)
+  _ = operate(port, 202, 1201, turns: 0)
+  _ = exec.stop(next_run, :kill, 10s)
+  io.remove_tree("shop")
+  io.remove_tree("aside")
+}
+
 fn main() {
   port = settings.port("PORT") else panic("PORT isn't set")
+  replace_folder(port, "shop/data")
+  replace_folder(port, "shop")
 
   first_run = start(port)
   _ = operate(port, 1, 1, turns: 2500)
