@@ -11,14 +11,13 @@ import server/listener
 const files_needed = 256
 
 // Runs `scenario` on a server with a new folder, unless its limit is too low. Then it has to
-// refuse.
-fn with_server<E>(port: net.Port, files: Int, scenario: fn() fails E) {
+// refuse. The files that it inherits count toward its limit, though the listener doesn't know that.
+fn with_server<E>(port: net.Port, files: Int, inherited: Int = 0, scenario: fn() fails E) {
   program = Env.get("PROGRAM") else panic("PROGRAM isn't set")
-  command = exec.any_program(program, ["--port", "{port}", "--data", "data"])
-  limits: List<exec.ResourceLimit> = [
-    exec.ResourceLimit { resource: :files, soft: files, hard: files },
-  ]
-  :started(server) = exec.start(command, exec.Start { output: :pipe, error: :pipe, limits })
+  leaks = List.filled_by(inherited, i => "{i + 20}</dev/null").join(" ")
+  line = "ulimit -n {files} && exec \"$0\" --port {port} --data data {leaks}"
+  command = exec.any_program("bash", ["-c", line, "{program}"])
+  :started(server) = exec.start(command, exec.Start { output: :pipe, error: :pipe })
     else panic("the server didn't start")
   if Exec.stream(server, :output)?.next() is none {
     said = (Exec.stream(server, :error)?.next() else []).utf8_lossy()
@@ -105,5 +104,16 @@ fn main() {
 
   for files in [64, 128, 160, 256] {
     with_server(port, files, () => join_stations_last(port, files))
+  }
+
+  // Under any limit, a server that listens has room for the stations, and outlasts any crowd.
+  for files in 20..=300 by 7 {
+    with_server(port, files, () => join_stations_last(port, files))
+  }
+
+  for (files, inherited) in [(200, 0), (255, 0), (256, 0), (257, 0), (1024, 0), (256, 30)] {
+    for text in ["", "OPERATOR\n", "STATION 1\n", "junk\n"] {
+      with_server(port, files, inherited, () => turn_during_a_burst(port, 900, text, last: 1000))
+    }
   }
 }
