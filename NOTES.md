@@ -23,6 +23,7 @@ None.
 17. A station's number is free by the time that it reads `BYE quit`, and no line after its accepted `QUIT` is run.
 18. Nothing that a station sends, but its report, ends the carousel's wait for it.
 19. A server whose folder has been replaced writes nothing into the new one, and tells nobody a rotation that it hadn't already reserved.
+20. However many operators have joined, there is room for all five stations.
 
 ## Other rules
 - The operator asks for each turn. The carousel never turns unasked.

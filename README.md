@@ -9,6 +9,8 @@ The carousel has six platens. One stands at the dock, where the operator loads a
 
 Nobody signs in, so it listens on 127.0.0.1 only. Each run starts empty, with every station on, no reports and no turn pending.
 
+The server needs a limit of at least 256 open files (`ulimit -Hn`). Under a lower one, it says so on standard error and exits with 1 without listening. That's room for 100 operators and all five stations, and newcomers that don't fit are turned away.
+
 With `--data DIR`, rotation numbers go on across restarts, so a report from an earlier run is stale. The server makes the folder if it's missing. The first run starts at 1. Each later one starts above every rotation that a client was told before, however that run ended, and at most 1,000 above the rotation that the last run reached. Without the option, nothing is saved and every run starts at 1.
 
 If the folder can't be read or written, its record is damaged or another server has it, the server says so on standard error and exits with 1 without listening. If it can't save its record later, it stops with 1.
@@ -158,7 +160,8 @@ The compiler checks that only joining, leaving, running a line and reserving num
 - That replies arrive in order, and that each client gets its latest notice, through generated sessions, races, disconnects, slow readers and shutdown, on a simulated network.
 - That a connection is dropped after 60 s if it goes silent before it joins or in the middle of a line, or if it stops reading. When a station is dropped, the operator is told, the carousel still waits, and another connection can take its number.
 - That an accepted `QUIT` gets `OK` and `BYE quit`, and its connection is then closed. On real sockets, five stations each quit and join again at once, 200 times.
-- That a full server says `BYE full` to a newcomer and keeps its quiet clients, but makes room by closing a connection that hasn't joined. These tests give it room for three connections. The real number depends on the machine's limits on open files and memory. They don't use `--data`, with which a burst of connections can stop a server whose limit on open files is under 256 (see REVIEWS.md).
+- That a full server says `BYE full` to a newcomer and keeps its quiet clients, but makes room by closing a connection that hasn't joined. These tests give it room for three connections. The real number depends on the machine's limits on open files and memory.
+- That the built server refuses a limit under 256 open files. From 256 up, it has room for five stations after 100 operators, and with `--data` it goes on turning through a burst of 900 newcomers.
 - That with `--data` each run starts above all that was told before, by at most 1,000, and an earlier report is stale. The simulated runs end in kills, power cuts and shutdowns, and meet slow, full and failing disks. The built server is also killed after 2,500 turns, and has its folder removed.
 - That a server whose folder is moved or replaced, even in the middle of a save, writes nothing into the new one and stops with 1.
 - That the server exits with 1 if another has its folder, or its record is damaged or can't be read or saved.

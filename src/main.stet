@@ -8,6 +8,7 @@ import cli
 import net
 import shared_state
 import tasks
+import unix { Process }
 import server/listener
 import ./carousel { Carousel }
 import ./record
@@ -39,6 +40,10 @@ claim never uses Carousel.request_turn except [Shop.run]
 claim never uses Carousel.withdraw_request except [Shop.run]
 claim never uses Carousel.turn_if_ready except [Shop.run]
 
+// With this many, the listener takes 160 connections, which is room for every operator and station.
+// The rest are for the newcomers that it's turning away, and for saving the record.
+const files_needed = 256
+
 data Options is cli.Cli {
   port: net.Port,   // where to listen, on this machine
   data: cli.File?,  // a folder that keeps the rotation numbers going across restarts
@@ -50,6 +55,7 @@ fn main() { run_server(talk.options) }
 // The limits are a parameter so that a test can fill the server with a few connections.
 fn run_server(limits: listener.Options) {
   options = cli.read<Options>("carousel")
+  check_file_limit()
   kept = options.data.map(folder => record.open(folder.path()))
   with Shared = shop.new(kept?.first) {
     // Nobody signs in, so only this machine may connect.
@@ -63,5 +69,13 @@ fn run_server(limits: listener.Options) {
       background: () => if kept is some(opened) { talk.reserve_numbers(opened) },
     )
     if not has_listened { tasks.quit(1) }
+  }
+}
+
+// The runtime has already raised the soft limit as far as it can.
+fn check_file_limit() {
+  if Process.resource_limit(:files) is :ok(limit, _) and limit < files_needed {
+    Log.line("the server needs a limit of at least {files_needed} open files, but has {limit}")
+    tasks.quit(1)
   }
 }
