@@ -24,6 +24,7 @@ None.
 18. Nothing that a station sends, but its report, ends the carousel's wait for it.
 19. A server whose folder has been replaced writes nothing into the new one, and tells nobody a rotation that it hadn't already reserved.
 20. However many operators have joined, there is room for all five stations.
+21. No number of newcomers stops a running server.
 
 ## Other rules
 - The operator asks for each turn. The carousel never turns unasked.
@@ -43,6 +44,6 @@ None.
 - A line that a disconnect cuts short is discarded.
 - A station's number is freed when the server notices the disconnect, so one that reconnects at once, without having quit, may get `ERR taken`, and has to try again.
 - With `--data`, the server reserves numbers 100 at a time, and a restart skips what's left of them. A start that fails before it listens uses none.
-- Lines wait while the record is being saved, which is at the start and about every 100 turns. If the disk hangs, so do they.
+- Commands wait while the record is being saved, which is at the start and about every 100 turns. If the disk hangs, so do they. Joining only waits for the first save.
 - The record is the file `next-rotation`. A folder without it counts as new and starts at 1, so before you delete it or restore an old copy, restart every station.
 - A folder counts as moved even if a link to it is left at its old name, or if it moved along with the server's working folder. One that is back in place by the next save doesn't.

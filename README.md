@@ -9,7 +9,7 @@ The carousel has six platens. One stands at the dock, where the operator loads a
 
 Nobody signs in, so it listens on 127.0.0.1 only. Each run starts empty, with every station on, no reports and no turn pending.
 
-The server needs a limit of at least 256 open files (`ulimit -Hn`). Under a lower one, it says so on standard error and exits with 1 without listening. That's room for 100 operators and all five stations, and newcomers that don't fit are turned away.
+The server needs a limit of at least 256 open files (`ulimit -Hn`). Under a lower one, it says so on standard error and exits with 1 without listening. That's room for 100 operators and all five stations, and newcomers that don't fit are turned away. Files that the server inherits use up that room, so raise the limit by as many. If a crowd does take the last free file, a save waits until connections close, and commands wait with it.
 
 With `--data DIR`, rotation numbers go on across restarts, so a report from an earlier run is stale. The server makes the folder if it's missing. The first run starts at 1. Each later one starts above every rotation that a client was told before, however that run ended, and at most 1,000 above the rotation that the last run reached. Without the option, nothing is saved and every run starts at 1.
 
@@ -151,7 +151,7 @@ The compiler checks that only joining, leaving, running a line and reserving num
 **Where the proofs stop.** They cover what a line does once it has been read, and the text of a notice. They don't show that every line gets read, that a reply or a notice is ever sent, or that the one sent is the right one: `OK` just for an accepted command, and the notice for the present state. They take it on trust that Stet's libraries commit each change to the shared state whole, and one at a time. The carousel's claims are about its methods and `Shop.run`, so a new function in src/shop.stet or src/carousel.stet that writes its fields would need claims of its own. They don't cover a connection that is ended by a panic or by its limit on memory or processor time. A cleanup frees its place then, which is tested for the memory limit.
 
 ## What's checked at run time
-- With `--data`, every join and command checks that its rotation and the next are below the run's limit. A line waits until they are, so this should never fail. Given that check, it's proved that none ends at or above the limit.
+- With `--data`, every join checks that its rotation is below the run's limit, and every command that the next one is too. A line waits until they are, so this should never fail. Given that check, it's proved that none ends at or above the limit.
 - The rotation's number and the count of joins don't overflow.
 
 ## What's only tested
@@ -161,7 +161,7 @@ The compiler checks that only joining, leaving, running a line and reserving num
 - That a connection is dropped after 60 s if it goes silent before it joins or in the middle of a line, or if it stops reading. When a station is dropped, the operator is told, the carousel still waits, and another connection can take its number.
 - That an accepted `QUIT` gets `OK` and `BYE quit`, and its connection is then closed. On real sockets, five stations each quit and join again at once, 200 times.
 - That a full server says `BYE full` to a newcomer and keeps its quiet clients, but makes room by closing a connection that hasn't joined. These tests give it room for three connections. The real number depends on the machine's limits on open files and memory.
-- That the built server refuses a limit under 256 open files. From 256 up, it has room for five stations after 100 operators, and with `--data` it goes on turning through a burst of 900 newcomers.
+- That the built server refuses a limit under 256 open files. From 256 up, it has room for five stations after 100 operators, and with `--data` it goes on turning through a burst of 900 newcomers, even if they take its last free file.
 - That with `--data` each run starts above all that was told before, by at most 1,000, and an earlier report is stale. The simulated runs end in kills, power cuts and shutdowns, and meet slow, full and failing disks. The built server is also killed after 2,500 turns, and has its folder removed.
 - That a server whose folder is moved or replaced, even in the middle of a save, writes nothing into the new one and stops with 1.
 - That the server exits with 1 if another has its folder, or its record is damaged or can't be read or saved.

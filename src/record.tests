@@ -150,6 +150,18 @@ test "a client that joins is told nothing until the run's first number is saved"
   })
 }
 
+test "a later save doesn't hold up newcomers, who may have the files that it needs" {
+  with_data(() => {
+    told = turn("op", join_fresh_run("op"), 98)
+    set_disk_fault(:slow(5s))
+    expect turn("op", told, 1) == 100
+    expect send("stranger", "junk\n") == "ERR syntax\n"
+    expect send("one", "STATION 1\nCLEAR 100\n") == "OK\nROTATION 100 skip -\n"
+    wait(20s)
+    expect send("one", "") == "OK\n"
+  })
+}
+
 test "a shutdown in the middle of a save is clean" {
   with_data(() => {
     told = turn("op", join_fresh_run("op"), 98)

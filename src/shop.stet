@@ -74,15 +74,15 @@ fn Shop.new(recorded: Rotation?) -> Shop {
 // `recorded` is where the record says to start, or none without --data.
 pub fn new(recorded: Rotation? = none) -> SharedState<Shop> { shared_state.new(Shop.new(recorded)) }
 
-// Whether this rotation and the one after it are both this run's to use.
-pub fn Shop.has_spare_number(self) -> Bool {
-  if @next_run is some(next_run) { @carousel.rotation < next_run - 1 } else { true }
+// Whether this rotation is this run's to use, and so are `ahead` more after it.
+pub fn Shop.has_reserved(self, ahead: Size) -> Bool {
+  if @next_run is some(next_run) { @carousel.rotation < next_run - ahead } else { true }
 }
 
 pub fn Shop.set_next_run(edit self, next_run: Rotation) { @next_run = next_run }
 
-fn Shop.assert_spare_number(self) {
-  if not @has_spare_number() { panic("each line waits for a spare number") }
+fn Shop.assert_reserved(self, ahead: Size) {
+  if not @has_reserved(ahead) { panic("each line waits until its numbers are reserved") }
 }
 
 pub fn Shop.is_connected(self, station: Station) -> Bool {
@@ -112,7 +112,7 @@ pub fn Shop.join(edit self, role: Role) -> Ticket {
   // Nobody is let in, to be told the rotation, while another run could use that number.
   claim @is_below_next_run()
 
-  @assert_spare_number()
+  @assert_reserved(ahead: 0)
   ticket = @next_ticket
   match role {
     :operator if @operator_tickets.size < max_operators => @operator_tickets.add(ticket)
@@ -328,7 +328,7 @@ pub fn Shop.run(edit self, role: Role, command: Command) {
   // **Restarts.** No command is run in a rotation that the next run could use, or turns to one.
   claim @is_below_next_run()
 
-  @assert_spare_number()
+  @assert_reserved(ahead: 1)
   match (role, command) {
     (_, :status) => {}
     (:operator, :load(label, route)) => @carousel.load(label, route)

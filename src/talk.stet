@@ -1,5 +1,6 @@
 // Handles one connection: it runs each line, and tells the client when its view changes. With
 // --data, one more task reserves the rotation numbers that those lines use.
+import io
 import net
 import shared_state
 import tasks
@@ -79,7 +80,7 @@ pub fn handle_connection(edit connection: listener.Connection) {
   // It acts on each line once, unless it's cut off while that line waits for the disk.
   claim join.calls.size <= 1
   claim run_line.calls.size <= lines_read()
-  claim if wait_for_spare_number never failed { run_line.calls.size == lines_read() }
+  claim if wait_for_numbers never failed { run_line.calls.size == lines_read() }
 
   // Nothing that follows an accepted QUIT is run.
   claim before run_line(_, _) { not (run_line returned :has_quit) }
@@ -106,7 +107,10 @@ pub fn handle_connection(edit connection: listener.Connection) {
 
   connection.mark_idle()  // A shutdown doesn't wait for a connection that is between requests.
   first_line = connection.read_line(max_line_size)
-  wait_for_spare_number(edit connection)
+
+  // Joining can't turn the carousel. If it waited for every save, newcomers could keep the very
+  // files that the save needs.
+  wait_for_numbers(edit connection, ahead: 0)
 
   // A bad first line closes the connection, since the client may be speaking some other protocol.
   member = join(first_line) catch reason { return connection.send(error_line(reason)) }
@@ -138,7 +142,7 @@ fn serve(edit connection: listener.Connection, role: Role) {
     connection.mark_idle()
     line =
       connection.read_line_or(max_line_size, shop_changed, () => notice(role) != told) else continue
-    wait_for_spare_number(edit connection)
+    wait_for_numbers(edit connection, ahead: 1)  // Any command might turn the carousel.
     match run_line(role, line) catch reason { Outcome.reply(error_line(reason)) } {
       :reply(text) => connection.send(text)
       :has_quit => return
@@ -174,14 +178,15 @@ fn run_line(role: Role, line: [u8]) -> Outcome {
   })
 }
 
-fn has_spare_number() -> Bool { shared_state.read(Shared, shop => shop.has_spare_number()) }
+fn has_reserved(ahead: Size) -> Bool { shared_state.read(Shared, shop => shop.has_reserved(ahead)) }
 
-// Any line might turn the carousel, so it waits until the next number has been reserved. Nothing
-// may wait between this and the line's change, or another connection could use that number.
-fn wait_for_spare_number(edit connection: listener.Connection) {
-  if has_spare_number() { return }
+// Nothing may wait between this and the line's change, or another connection could use the numbers.
+fn wait_for_numbers(edit connection: listener.Connection, ahead: Size) {
+  if has_reserved(ahead) { return }
   connection.flush()
-  if not shop_changed.wait_until(forever, has_spare_number) { fail listener.EndReason.aborted }
+  if not shop_changed.wait_until(forever, () => has_reserved(ahead)) {
+    fail listener.EndReason.aborted
+  }
 }
 
 // Runs beside the connections, until the server shuts down.
@@ -194,10 +199,17 @@ pub fn reserve_numbers(record: Record) {
   claim never uses Shop.leave
   claim never uses Shop.run
 
-  while shop_changed.wait_until(forever, () => not has_spare_number()) {
+  while shop_changed.wait_until(forever, () => not has_reserved(ahead: 1)) {
     rotation = shared_state.read(Shared, shop => shop.carousel.rotation)
     next_run = record.reserve(rotation) catch e {
       if tasks.is_canceled() { return }
+
+      // Newcomers have taken the last files, and give them back as they're turned away.
+      if e is io.Error { reason: :too_many, .. } {
+        _ = tasks.sleep(10ms)
+        continue
+      }
+
       Log.line("stopping, since the record can't be saved: {e}")
       tasks.quit(1)
     }
