@@ -25,6 +25,7 @@ None.
 19. A server whose folder has been replaced writes nothing into the new one, and tells nobody a rotation that it hadn't already reserved.
 20. However many operators have joined, there is room for all five stations.
 21. No number of newcomers stops a running server.
+22. A client that closes only its sending side, and keeps reading, gets every whole line run and answered, up to an accepted `QUIT`.
 
 ## Other rules
 - The operator asks for each turn. The carousel never turns unasked.

@@ -84,6 +84,19 @@ A station should start work only on a `work` notice, and only once in a rotation
 
 The server closes a connection whose first line it refuses. It gives no reason to a client that has stopped reading, speaks HTTP or TLS, or runs out of memory, or when it stops because it can't save its record. Otherwise it says why it's closing, with `BYE quit`, `BYE shutdown`, `BYE full`, `BYE idle` or `BYE too_long`.
 
+## Lost lines
+**A line is only sure to have been run once its reply has been read.** That goes for every command. A client that closes without reading, or whose connection breaks, can lose whole lines with no warning, and a lost `SPOIL` would pass a misprint as good. So read every reply before you close. A client that closes only its sending side, and keeps reading, gets every whole line run and answered, up to an accepted `QUIT`, unless the server stops or drops it as described above.
+
+If a reply didn't come, the line may or may not have been run. Join again, and then:
+
+| For | Do this |
+|-|-|
+| `CLEAR`, `SPOIL` | Send it again, with the same rotation. Across a restart, that's only safe with `--data`. If a `SPOIL` gets `ERR stale`, the shirt has moved on and may not be marked, so have the operator check it and `PULL` it |
+| `QUIT`, `STATUS` | Send it again |
+| `TURN` | Send it again with the same rotation, if the turn is still wanted. `ERR stale` means that the rotation is over |
+| `HOLD`, `ON`, `OFF` | Look at `STATUS`, and send it again if it's still needed |
+| `LOAD`, `UNLOAD`, `PULL` | Look at the rotation and the dock in `STATUS` first. If the carousel has turned, a repeat could load the shirt twice, or take off another with the same label |
+
 ## Routes
 A route lists the stations that must work on a shirt, in order. It's 1 to 20 single digits from 1 to 5, with one comma between each two, and may repeat a station or name one that is off. Only the station that is the shirt's next step is told `work`. The others are told `pass`, and so are all of them once it's finished. Every station works on a shirt that has no route, on every lap, unless it's spoiled. Progress belongs to the shirt and not its label, and isn't kept across restarts.
 
@@ -159,6 +172,7 @@ The compiler checks that only joining, leaving, running a line and reserving num
 - That `talk.change`, which every change goes through, makes the edit that it's given just once.
 - That replies arrive in order, and that each client gets its latest notice, through generated sessions, races, disconnects, slow readers and shutdown, on a simulated network.
 - That a connection is dropped after 60 s if it goes silent before it joins or in the middle of a line, or if it stops reading. When a station is dropped, the operator is told, the carousel still waits, and another connection can take its number.
+- That a client that closes only its sending side gets every whole line run and answered, on real sockets, with up to 200,000 lines.
 - That an accepted `QUIT` gets `OK` and `BYE quit`, and its connection is then closed. On real sockets, five stations each quit and join again at once, 200 times.
 - That a full server says `BYE full` to a newcomer and keeps its quiet clients, but makes room by closing a connection that hasn't joined. These tests give it room for three connections. The real number depends on the machine's limits on open files and memory.
 - That the built server refuses a limit under 256 open files. From 256 up, it has room for five stations after 100 operators, and with `--data` it goes on turning through a burst of 900 newcomers, even if they take its last free file.
