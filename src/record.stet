@@ -83,8 +83,8 @@ fn Record.check_is_in_place(self) {
 pub fn Record.reserve(self, rotation: Rotation) -> Rotation {
   claim if succeeds {
     rotation < result <= rotation + 1000
-      and any io.Folder.save(_, name, saved, _, durable) returned _ {
-        name == @name and saved == encode(result) and durable
+      and any io.Folder.save(folder, name, saved, _, durable) returned _ {
+        folder == @folder and name == @name and saved == encode(result) and durable
       }
   }
 

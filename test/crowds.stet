@@ -29,6 +29,7 @@ fn with_server<E>(port: net.Port, files: Int, inherited: Int = 0, scenario: fn()
     return
   }
 
+  if files < files_needed { panic("the server listened with only {files} files") }
   scenario() catch _ { panic("with {files} files, a client lost its connection") }
   _ = exec.stop(server, :kill, 10s)
   io.remove_tree("data")
@@ -83,7 +84,7 @@ fn turn_during_a_burst(port: net.Port, count: Int, text: Str, last: Int) {
   _ = tasks.all(() => crowd(port, count, text), () => turn(operator, 99, last))
 }
 
-fn join_stations_last(port: net.Port, files: Int) {
+fn join_stations_last(port: net.Port) {
   var clients = List<net.Conn>()
   loop {
     socket = net.connect("127.0.0.1", port)
@@ -91,7 +92,7 @@ fn join_stations_last(port: net.Port, files: Int) {
     clients.push(socket)
   }
 
-  if files >= files_needed and clients.size != 100 { panic("{clients.size} operators joined") }
+  if clients.size != 100 { panic("{clients.size} operators joined") }
   for station in 1..=5 { clients.push(join(port, "STATION {station}")) }
 }
 
@@ -102,14 +103,10 @@ fn main() {
     with_server(port, files, () => turn_during_a_burst(port, 256, "", last: 250))
   }
 
-  for files in [64, 128, 160, 256] {
-    with_server(port, files, () => join_stations_last(port, files))
-  }
+  for files in [64, 128, 160, 256] { with_server(port, files, () => join_stations_last(port)) }
 
   // Under any limit, a server that listens has room for the stations, and outlasts any crowd.
-  for files in 20..=300 by 7 {
-    with_server(port, files, () => join_stations_last(port, files))
-  }
+  for files in 20..=300 by 7 { with_server(port, files, () => join_stations_last(port)) }
 
   for (files, inherited) in [(200, 0), (255, 0), (256, 0), (257, 0), (1024, 0), (256, 30)] {
     for text in ["", "OPERATOR\n", "STATION 1\n", "junk\n"] {

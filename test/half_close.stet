@@ -66,4 +66,5 @@ fn main() {
   lines = "STATION 1\nQUIT\nSPOIL 1002\nQUIT\n{"STATUS\n".repeat(5000)}"
   expect_oks(port, lines, 1, then: ["ERR unreported", "OK", "OK", "BYE quit"])
   expect_status(port, "STATION 1 off a disconnected todo=spoiled")
+  if exec.stop(server, :term, 10s) is not :exited(0) { panic("the server didn't stop cleanly") }
 }
