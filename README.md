@@ -15,7 +15,7 @@ With `--data DIR`, rotation numbers go on across restarts, so a report from an e
 
 If the folder can't be read or written, its record is damaged or another server has it, the server says so on standard error and exits with 1 without listening. If it can't save its record later, it stops with 1.
 
-If the folder is moved or replaced while the server runs, the server writes nothing into the new one. It notices at its next save, within 100 turns, and says so on standard error and stops with 1, before it tells anyone a rotation that it hadn't already reserved. Moving a folder above it counts too. One limit remains: a server believes the record that it starts on. If that's missing, or was copied before the last save, numbers can come again, and an old report can count. So stop the server before you copy its folder, and restart every station before you use an older copy.
+If the folder is moved or replaced while the server runs, the server writes nothing into the new one. It notices at its next save, within 100 turns, and says so on standard error and stops with 1, before it tells anyone a rotation that it hadn't already reserved. Moving a folder above it counts too. One limit remains: a server believes the record that it starts on, which is the file `next-rotation`. If that's missing, the run starts at 1. Then, or if it was copied before the last save, numbers can come again, and an old report can count. So stop the server before you copy its folder, and restart every station before you delete the record or use an older copy.
 
 ## Try it
 Connect from two terminals, with `nc 127.0.0.1 7000` or the like. You type the lines marked `>`.
@@ -98,7 +98,7 @@ If a reply didn't come, the line may or may not have been run. Join again, and t
 | `LOAD`, `UNLOAD`, `PULL` | Look at the rotation and the dock in `STATUS` first. If the carousel has turned, a repeat could load the shirt twice, or take off another with the same label |
 
 ## Routes
-A route lists the stations that must work on a shirt, in order. It's 1 to 20 single digits from 1 to 5, with one comma between each two, and may repeat a station or name one that is off. Only the station that is the shirt's next step is told `work`. The others are told `pass`, and so are all of them once it's finished. Every station works on a shirt that has no route, on every lap, unless it's spoiled. Progress belongs to the shirt and not its label, and isn't kept across restarts.
+A route lists the stations that must work on a shirt, in order. It's 1 to 20 single digits from 1 to 5, with one comma between each two, and may repeat a station or name one that is off. Only the station that is the shirt's next step is told `work`. The others are told `pass`, and so are all of them once it's finished. Every station works on a shirt that has no route, on every lap, unless it's spoiled. A shirt that isn't taken off goes round again. Two shirts may have the same label, and each has its own progress, which isn't kept across restarts.
 
 A step is done when a `CLEAR` is accepted from a station whose duty at that moment is `work`, and in no other way. So one visit does one step at most, and a shirt that misses a step has to come round to that station again.
 - **A report sent while the station is off still stands, but does no step,** even if the station was told to work earlier in that rotation. It will be told to work on that shirt again on a later lap.
