@@ -2,21 +2,10 @@
 import sim
 import tasks
 import server/scenarios { checkpoint, close, send_sigterm, start, wait, write_bytes }
-
-// Starts the server with an operator on the connection "op".
-fn with_server(scenario: fn()) {
-  scenarios.run(main, settings: ["--port", "8090"], () => {
-    expect send("op", "OPERATOR\n") == "OK\nROTATION 1 dock=- turn=held waiting=-\n"
-    scenario()
-  })
+import ./scenes/helpers {
+  ask, expect_accepted, go_on, last_words, link_of, quit, receive, send, status_has, summary,
+  with_all_stations, with_program, with_server, with_two_shirts,
 }
-
-// Sends text on the named connection, which stays open, and returns what arrives within a second.
-fn send(connection: Str, text: Str) -> Text {
-  write_bytes(connection, text, 1s).bytes().utf8_lossy()
-}
-
-fn receive(connection: Str) -> Text { send(connection, "") }
 
 test "the dock holds one shirt, which is unloaded by name" with scenarios {
   with_server(() => {
@@ -59,21 +48,13 @@ test "a connection that doesn't say who it is gets closed" with scenarios {
 
 test "neither role can use the other's commands" with scenarios {
   with_server(() => {
-    _ = send("one", "STATION 1\n")
+    _ = send("1", "STATION 1\n")
     expect send(
-      "one",
+      "1",
       "{each("LOAD red", "UNLOAD red", "PULL a", "TURN 1", "HOLD", "ON 1", "OFF 2")}\n",
     ) == "ERR not_allowed\n"
     expect send("op", "{each("CLEAR", "SPOIL")} 1\n") == "ERR not_allowed\n"
   })
-}
-
-// The last word of a station's line in STATUS.
-fn link_of(station: Int) -> Text {
-  status = send("op", "STATUS\n")
-  line = status.lines().first_where(line => line.starts_with("STATION {station} "))
-    else panic("STATUS left out a station")
-  line.cut_last(' ').1 else panic("the line has one word")
 }
 
 test "a station has one connection at a time" with scenarios {
@@ -94,7 +75,7 @@ test "a hundred operators can join, and they don't keep a station out" with scen
   with_server(() => {
     for i in 1..100 { expect send("op-{i}", "OPERATOR\n").starts_with("OK\n") }
     expect send("extra", "OPERATOR\n") == "ERR taken\n"
-    expect send("one", "STATION 1\n").starts_with("OK\n")
+    expect send("1", "STATION 1\n").starts_with("OK\n")
     close("op-1")
     wait(1s)
     expect send("next", "OPERATOR\n").starts_with("OK\n")
@@ -105,42 +86,21 @@ test "a hundred operators can join, and they don't keep a station out" with scen
 test "a quiet station stays connected, but not one that stops in the middle of a line"
     with scenarios {
   with_server(() => {
-    _ = send("one", "STATION 1\n")
-    _ = send("two", "STATION 2\nSTAT")
+    _ = send("1", "STATION 1\n")
+    _ = send("2", "STATION 2\nSTAT")
     wait(8h)
     expect link_of(1) == "connected" and link_of(2) == "disconnected"
-    expect receive("two") == "BYE idle\n"
+    expect receive("2") == "BYE idle\n"
   })
 }
 
 // ## The barrier
 
-// The first line of STATUS, without its first word.
-fn summary() -> Text {
-  send("op", "STATUS\n").lines().filter_map(line => line.strip_prefix("CAROUSEL ")).join("\n")
-}
-
-// Runs `scenario` in rotation 3, with blue at station "one" and red at station "two". Neither has
-// reported, and the operator has asked for the turn.
-fn with_two_shirts(scenario: fn()) {
-  with_server(() => {
-    _ = send("one", "STATION 1\n")
-    _ = send("two", "STATION 2\n")
-    _ = send("op", "LOAD red\nTURN 1\nLOAD blue\nTURN 2\n")
-    _ = send("one", "CLEAR 2\n")
-    _ = send("op", "TURN 3\n")
-    expect summary() == "3 dock=- turn=requested waiting=1,2"
-    _ = receive("one")
-    _ = receive("two")
-    scenario()
-  })
-}
-
 test "the carousel turns on the last report, and skips the stations with no shirt" with scenarios {
   with_two_shirts(() => {
-    _ = send("one", "CLEAR 3\nCLEAR 3\n")
+    _ = send("1", "CLEAR 3\nCLEAR 3\n")
     expect summary() == "3 dock=- turn=requested waiting=2"
-    _ = send("two", "CLEAR 3\n")
+    _ = send("2", "CLEAR 3\n")
     _ = receive("op")
     expect send("op", "STATUS\n") == """
       CAROUSEL 4 dock=- turn=held waiting=2,3(disconnected)
@@ -165,11 +125,11 @@ test "a restarted server is empty in rotation 1, and one TURN moves it one step"
 
 test "a late or an early report is discarded" with scenarios {
   with_two_shirts(() => {
-    expect send("two", "CLEAR 2\nCLEAR 4\n") == "ERR stale\nERR early\n"
-    _ = send("one", "CLEAR 3\n")
+    expect send("2", "CLEAR 2\nCLEAR 4\n") == "ERR stale\nERR early\n"
+    _ = send("1", "CLEAR 3\n")
     expect summary() == "3 dock=- turn=requested waiting=2"
 
-    expect send("two", "CLEAR 3\nCLEAR 3\n").ends_with("ERR stale\n")
+    expect send("2", "CLEAR 3\nCLEAR 3\n").ends_with("ERR stale\n")
     expect summary() == "4 dock=- turn=held waiting=2,3(disconnected)"
   })
 }
@@ -177,16 +137,16 @@ test "a late or an early report is discarded" with scenarios {
 test "a station that disconnects holds the carousel until it comes back and reports"
     with scenarios {
   with_two_shirts(() => {
-    _ = send("one", "CLEAR 3\n")
-    _ = send("two", "CLEAR 3")  // Without its newline, this could be the start of CLEAR 30.
-    close("one")
-    close("two")
+    _ = send("1", "CLEAR 3\n")
+    _ = send("2", "CLEAR 3")  // Without its newline, this could be the start of CLEAR 30.
+    close("1")
+    close("2")
     wait(1h)
     expect summary() == "3 dock=- turn=requested waiting=2(disconnected)"
 
-    _ = send("two", "STATION 2\n")
+    _ = send("2", "STATION 2\n")
     expect summary() == "3 dock=- turn=requested waiting=2"
-    _ = send("two", "CLEAR 3\n")
+    _ = send("2", "CLEAR 3\n")
     expect summary().starts_with("4 ")
   })
 }
@@ -195,8 +155,8 @@ test "the operator holds the carousel before using the dock" with scenarios {
   with_two_shirts(() => {
     expect send("op", "LOAD green\nUNLOAD red\n") == "ERR turn_requested\nERR turn_requested\n"
     _ = send("op", "HOLD\nLOAD green\n")
-    _ = send("one", "CLEAR 3\n")
-    _ = send("two", "CLEAR 3\n")
+    _ = send("1", "CLEAR 3\n")
+    _ = send("2", "CLEAR 3\n")
     expect summary() == "3 dock=green turn=held waiting=-"
     _ = send("op", "TURN 3\n")
     expect summary() == "4 dock=- turn=held waiting=1,2,3(disconnected)"
@@ -208,8 +168,8 @@ test "reports and requests that race, each sent twice, turn the carousel once" w
     _ = simulate(
       only: [],
       () => tasks.all(
-        () => send("one", "CLEAR 3\nCLEAR 3\n"),
-        () => send("two", "CLEAR 3\nCLEAR 3\n"),
+        () => send("1", "CLEAR 3\nCLEAR 3\n"),
+        () => send("2", "CLEAR 3\nCLEAR 3\n"),
         () => send("op", "HOLD\nTURN 3\nTURN 3\n"),
         () => send("other", "OPERATOR\nTURN 3\nTURN 3\n"),
       ),
@@ -222,25 +182,25 @@ test "reports and requests that race, each sent twice, turn the carousel once" w
 
 test "OFF is refused for a station that a pending turn is waiting for" with scenarios {
   with_server(() => {
-    _ = send("one", "STATION 1\n")
+    _ = send("1", "STATION 1\n")
     _ = send("op", "LOAD red\nTURN 1\nTURN 2\n")
-    expect receive("one").ends_with("ROTATION 2 work red\n")
+    expect receive("1").ends_with("ROTATION 2 work red\n")
     expect send("op", "OFF 1\n") == "ERR turn_requested\n"
-    expect receive("one") == ""
+    expect receive("1") == ""
     expect send("op", "STATUS\n")
       .starts_with("CAROUSEL 2 dock=- turn=requested waiting=1\nSTATION 1 work red connected\n")
     expect send("op", "OFF 4\n") == "OK\n"
     expect summary() == "2 dock=- turn=requested waiting=1"
 
     // It makes no difference whether the station is connected. The operator has to hold the turn.
-    close("one")
+    close("1")
     expect receive("op") == "ROTATION 2 dock=- turn=requested waiting=1(disconnected)\n"
     expect send("op", "OFF 1\n") == "ERR turn_requested\n"
-    expect send("one", "STATION 1\n") == "OK\nROTATION 2 work red\n"
+    expect send("1", "STATION 1\n") == "OK\nROTATION 2 work red\n"
     _ = receive("op")
     expect send("op", "HOLD\n") == "OK\nROTATION 2 dock=- turn=held waiting=1\n"
     expect send("op", "OFF 1\n") == "OK\nROTATION 2 dock=- turn=held waiting=-\n"
-    expect receive("one") == "ROTATION 2 off red\n"
+    expect receive("1") == "ROTATION 2 off red\n"
     expect send("op", "TURN 2\n") == "OK\nROTATION 3 dock=- turn=held waiting=2(disconnected)\n"
 
     // A station that has reported may be switched off.
@@ -248,18 +208,18 @@ test "OFF is refused for a station that a pending turn is waiting for" with scen
 
     expect send("op", "TURN 3\n") == "OK\nROTATION 4 dock=- turn=held waiting=1,3(disconnected)\n"
     _ = send("op", "TURN 4\n")
-    _ = send("one", "CLEAR 4\n")
+    _ = send("1", "CLEAR 4\n")
     _ = receive("op")
     expect send("op", "OFF 1\nOFF 3\n") == "OK\nERR turn_requested\n"
-    expect send("one", "OFF 3\n") == "ROTATION 4 off blue\nERR not_allowed\n"
+    expect send("1", "OFF 3\n") == "ROTATION 4 off blue\nERR not_allowed\n"
     expect summary() == "4 dock=- turn=requested waiting=3(disconnected)"
   })
 }
 
 test "the operator gets past a dead station with HOLD, OFF and a new TURN" with scenarios {
   with_two_shirts(() => {
-    close("two")
-    _ = send("one", "CLEAR 3\n")
+    close("2")
+    _ = send("1", "CLEAR 3\n")
     _ = send("op", "HOLD\nOFF 2\n")
     expect summary() == "3 dock=- turn=held waiting=-"
     _ = send("op", "TURN 3\n")
@@ -276,7 +236,7 @@ test "a station that's switched back on is needed at once, unless it has reporte
     expect summary() == "3 dock=- turn=requested waiting=1,2"
 
     _ = send("op", "HOLD\nOFF 2\nTURN 3\n")
-    expect send("two", "CLEAR 3\n").ends_with("ROTATION 3 off red\nOK\n")
+    expect send("2", "CLEAR 3\n").ends_with("ROTATION 3 off red\nOK\n")
     _ = send("op", "ON 2\n")
     expect summary() == "3 dock=- turn=requested waiting=1"
   })
@@ -291,7 +251,7 @@ test "an OFF that races with another operator's TURN either comes first or is re
       () => tasks.all(
         () => send("op", "OFF 2\n"),
         () => send("other", "TURN 3\n"),
-        () => send("one", "CLEAR 3\n"),
+        () => send("1", "CLEAR 3\n"),
       ),
     )
 
@@ -314,48 +274,6 @@ test "a shirt that passes every station comes back to the dock" with scenarios {
 }
 
 // ## Routes
-
-// Runs `scenario` with all five stations joined, on the connections "1" to "5".
-fn with_all_stations(scenario: fn()) {
-  with_server(() => {
-    for station in 1..=5 { _ = send("{station}", "STATION {station}\n") }
-    scenario()
-  })
-}
-
-// Sends one line, and returns its reply without any notices.
-fn ask(connection: Str, line: Str) -> Text {
-  send(connection, "{line}\n")
-    .lines()
-    .filter(reply => not reply.starts_with("ROTATION "))
-    .join("\n")
-}
-
-fn expect_accepted(connection: Str, lines: [Str]) {
-  for line in lines { expect ask(connection, line) == "OK" }
-}
-
-fn status_has(line: Str) -> Bool { ask("op", "STATUS").lines().has(line) }
-
-// The operator asks for each turn, and each station that is waited for sends CLEAR. Returns all
-// that each client was sent, with the operator's first and then each station's.
-fn go_on(from: Int, to: Int) -> List<Text> {
-  var told = List<Text>.filled(6, "")
-  for rotation in from..to {
-    status = send("op", "STATUS\nTURN {rotation}\n")
-    told[0].add(status)
-    for station in 1..=5 {
-      if ["work", "pass"].any(duty => status.contains("STATION {station} {duty} ")) {
-        told[station].add(send("{station}", "CLEAR {rotation}\n"))
-      }
-    }
-  }
-
-  told[0].add(receive("op"))
-  for station in 1..=5 { told[station].add(receive("{station}")) }
-  expect summary().starts_with("{to} ")
-  told
-}
 
 test "print, dry and print again takes two laps, and then every station passes" with scenarios {
   with_all_stations(() => {
@@ -509,12 +427,6 @@ test "a SPOIL that races with the turn spoils its own shirt or none, and never t
 
 // ## Quitting
 
-// Sends QUIT from a station that may have notices to read first.
-fn quit(connection: Str) {
-  _ = receive(connection)
-  expect last_words(connection, "QUIT\n") == "OK\nBYE quit\n"
-}
-
 test "shirts go past a station that has quit, and the operator is told so" with scenarios {
   with_all_stations(() => {
     quit("3")
@@ -605,8 +517,8 @@ test "a station that's off can quit, and its later lines are discarded" with sce
 
 test "a station that has quit can join again at once, even if the server was full" with scenarios {
   with_one_free_slot(() => {
-    _ = send("two", "STATION 2\n")
-    quit("two")
+    _ = send("2", "STATION 2\n")
+    quit("2")
     expect send("again", "STATION 2\n") == "OK\nROTATION 1 off -\n"
 
     // The end of the first connection doesn't take the number from the second.
@@ -681,18 +593,18 @@ test "HOLD doesn't let a station quit, but its report does" with scenarios {
 
 test "a station can quit while a pending turn is waiting for another" with scenarios {
   with_two_shirts(() => {
-    expect_accepted("one", ["CLEAR 3"])
-    quit("one")
-    _ = send("three", "STATION 3\n")
-    quit("three")
+    expect_accepted("1", ["CLEAR 3"])
+    quit("1")
+    _ = send("3", "STATION 3\n")
+    quit("3")
     expect summary() == "3 dock=- turn=requested waiting=2 quit=1,3"
-    expect send("two", "CLEAR 3\n") == "OK\nROTATION 4 work blue\n"
+    expect send("2", "CLEAR 3\n") == "OK\nROTATION 4 work blue\n"
   })
 }
 
 test "two stations that race to quit can't release a pending turn" with scenarios {
   with_two_shirts(() => {
-    replies = simulate(only: [], () => tasks.map(["one", "two"], name => send(name, "QUIT\n")))
+    replies = simulate(only: [], () => tasks.map(["1", "2"], name => send(name, "QUIT\n")))
     expect replies == ["ERR unreported\n", "ERR unreported\n"]
     expect summary() == "3 dock=- turn=requested waiting=1,2"
   })
@@ -717,43 +629,43 @@ test "a QUIT that races with the TURN that brings a shirt either comes first or 
 
 test "each station is told what a turn brings it" with scenarios {
   with_two_shirts(() => {
-    expect send("one", "CLEAR 3\n") == "OK\nROTATION 3 clear blue\n"
-    expect send("one", "CLEAR 3\n") == "OK\n"
-    expect receive("two") == ""
-    expect send("two", "CLEAR 3\n") == "OK\nROTATION 4 work blue\n"
-    expect receive("one") == "ROTATION 4 skip -\n"
-    expect send("three", "STATION 3\n") == "OK\nROTATION 4 work red\n"
+    expect send("1", "CLEAR 3\n") == "OK\nROTATION 3 clear blue\n"
+    expect send("1", "CLEAR 3\n") == "OK\n"
+    expect receive("2") == ""
+    expect send("2", "CLEAR 3\n") == "OK\nROTATION 4 work blue\n"
+    expect receive("1") == "ROTATION 4 skip -\n"
+    expect send("3", "STATION 3\n") == "OK\nROTATION 4 work red\n"
   })
 }
 
 test "a station is told when it's switched, even in the middle of sending a line" with scenarios {
   with_two_shirts(() => {
-    expect send("two", "CLE") == ""
+    expect send("2", "CLE") == ""
     _ = send("op", "HOLD\nOFF 2\n")
-    expect receive("two") == "ROTATION 3 off red\n"
+    expect receive("2") == "ROTATION 3 off red\n"
     _ = send("op", "ON 2\n")
-    expect receive("two") == "ROTATION 3 work red\n"
-    expect send("two", "AR 3\n") == "OK\nROTATION 3 clear red\n"
+    expect receive("2") == "ROTATION 3 work red\n"
+    expect send("2", "AR 3\n") == "OK\nROTATION 3 clear red\n"
   })
 }
 
 test "the operator is told who is holding the carousel up, without asking" with scenarios {
   with_two_shirts(() => {
-    close("two")
+    close("2")
     expect receive("op") == "ROTATION 3 dock=- turn=requested waiting=1,2(disconnected)\n"
-    _ = send("one", "CLEAR 3\n")
+    _ = send("1", "CLEAR 3\n")
     expect receive("op") == "ROTATION 3 dock=- turn=requested waiting=2(disconnected)\n"
-    expect send("two", "STATION 2\n") == "OK\nROTATION 3 work red\n"
+    expect send("2", "STATION 2\n") == "OK\nROTATION 3 work red\n"
     expect receive("op") == "ROTATION 3 dock=- turn=requested waiting=2\n"
   })
 }
 
 test "a station that comes back after reporting isn't asked to print again" with scenarios {
   with_two_shirts(() => {
-    _ = send("one", "CLEAR 3\n")
-    close("one")
+    _ = send("1", "CLEAR 3\n")
+    close("1")
     wait(1s)
-    expect send("one", "STATION 1\n") == "OK\nROTATION 3 clear blue\n"
+    expect send("1", "STATION 1\n") == "OK\nROTATION 3 clear blue\n"
   })
 }
 
@@ -762,12 +674,12 @@ test "a disconnect that races with the other reports never turns the carousel" w
     _ = simulate(
       only: [],
       () => tasks.all(
-        () => send("one", "CLEAR 3\n"),
+        () => send("1", "CLEAR 3\n"),
         () => {
-          _ = send("two", "CLEAR 2\n")
-          close("two")
+          _ = send("2", "CLEAR 2\n")
+          close("2")
         },
-        () => send("three", "STATION 3\nCLEAR 3\n"),
+        () => send("3", "STATION 3\nCLEAR 3\n"),
       ),
     )
     wait(1s)
@@ -790,13 +702,6 @@ test "a client that stops reading delays nobody, and then catches up" with scena
 
 // ## Dropping connections
 
-// Returns what's left to read on a connection that the server has to have closed.
-fn last_words(connection: Str, text: Str = "") -> Text {
-  reply = write_bytes(connection, text, 1s)
-  expect reply.is_closed()
-  reply.bytes().utf8_lossy()
-}
-
 test "a connection that never joins is dropped after 60 s, and takes no number" with scenarios {
   with_server(() => {
     expect send("stranger", each("", "STATION 1")) == ""
@@ -806,7 +711,7 @@ test "a connection that never joins is dropped after 60 s, and takes no number" 
 
     wait(2s)
     expect last_words("stranger") == "BYE idle\n"
-    expect send("one", "STATION 1\n") == "OK\nROTATION 1 skip -\n"
+    expect send("1", "STATION 1\n") == "OK\nROTATION 1 skip -\n"
   })
 }
 
@@ -814,7 +719,7 @@ test "a connection that never joins is dropped after 60 s, and takes no number" 
 // told, the carousel still waits for it, and another connection can take over its work.
 fn expect_two_is_replaceable() {
   expect receive("op") == "ROTATION 3 dock=- turn=requested waiting=1,2(disconnected)\n"
-  _ = send("one", "CLEAR 3\n")
+  _ = send("1", "CLEAR 3\n")
   expect summary() == "3 dock=- turn=requested waiting=2(disconnected)"
   expect send("spare", "STATION 2\n") == "OK\nROTATION 3 work red\n"
   expect send("spare", "CLEAR 3\n") == "OK\nROTATION 4 work blue\n"
@@ -830,7 +735,7 @@ test "a station that stops reading is dropped after 60 s, which frees its number
 
     wait(4s)
     expect_two_is_replaceable()
-    expect not last_words("two", "CLEAR 4\n").contains("OK")
+    expect not last_words("2", "CLEAR 4\n").contains("OK")
     expect summary() == "4 dock=- turn=held waiting=2,3(disconnected)"
   })
 }
@@ -838,7 +743,7 @@ test "a station that stops reading is dropped after 60 s, which frees its number
 test "a station that stops in the middle of a line is dropped after 60 s, whatever it's sent"
     with scenarios {
   with_two_shirts(() => {
-    expect send("two", "CLEAR 3") == ""
+    expect send("2", "CLEAR 3") == ""
     for _ in 0..3 {
       wait(19s)
       _ = send("op", "HOLD\nOFF 2\nON 2\nTURN 3\n")
@@ -847,32 +752,30 @@ test "a station that stops in the middle of a line is dropped after 60 s, whatev
     expect link_of(2) == "connected"
     wait(3s)
     expect_two_is_replaceable()
-    expect last_words("two").ends_with("BYE idle\n")
+    expect last_words("2").ends_with("BYE idle\n")
   })
 }
 
 test "a line may have 256 bytes, and a station that sends more is dropped" with scenarios {
   ending = each("\n", "\r\n")
   with_two_shirts(() => {
-    expect send("two", "CLEAR 2".pad_end(256) + ending) == "ERR stale\n"
-    expect last_words("two", "CLEAR 3".pad_end(257) + ending) == "BYE too_long\n"
+    expect send("2", "CLEAR 2".pad_end(256) + ending) == "ERR stale\n"
+    expect last_words("2", "CLEAR 3".pad_end(257) + ending) == "BYE too_long\n"
     expect_two_is_replaceable()
   })
 }
 
 // ## The server's limits
 
-// Runs `scenario` on a server with these limits, once "op" and station "one" have joined.
+// Runs `scenario` on a server with these limits, once the operator and station 1 have joined.
 fn with_limits(limits: listener.Options, scenario: fn()) {
-  scenarios.run(
+  with_program(
     () => {
       run_server(limits)
       0
     },
-    settings: ["--port", "8090"],
     () => {
-      expect send("op", "OPERATOR\n").starts_with("OK\n")
-      expect send("one", "STATION 1\n").starts_with("OK\n")
+      expect send("1", "STATION 1\n").starts_with("OK\n")
       scenario()
     },
   )
@@ -884,12 +787,12 @@ fn with_one_free_slot(scenario: fn()) {
 
 test "a full server turns a newcomer away, and keeps those who have joined" with scenarios {
   with_one_free_slot(() => {
-    _ = send("two", "STATION 2\n")
+    _ = send("2", "STATION 2\n")
     wait(each(0s, 8h))
-    expect last_words("three", "STATION 3\n") == "BYE full\n"
+    expect last_words("3", "STATION 3\n") == "BYE full\n"
     expect [1, 2, 3].map(link_of) == ["connected", "connected", "disconnected"]
 
-    close("two")
+    close("2")
     wait(1s)
     expect send("next", "STATION 3\n") == "OK\nROTATION 1 skip -\n"
   })
@@ -899,7 +802,7 @@ test "a connection that hasn't joined can't keep a station out of a full server"
   with_one_free_slot(() => {
     expect send("stranger", each("", "STAT")) == ""
     wait(5s)
-    expect send("two", "STATION 2\n") == "OK\nROTATION 1 skip -\n"
+    expect send("2", "STATION 2\n") == "OK\nROTATION 1 skip -\n"
     expect last_words("stranger") == "BYE full\n"
   })
 }
@@ -912,7 +815,7 @@ test "a station that's stopped by its memory limit frees its number, and is stil
     _ = send("op", "LOAD red\nTURN 1\nTURN 2\n")
 
     // The replies are held back to be sent together, and they don't fit.
-    expect not last_words("one", "STATUS\n".repeat(500)).contains("BYE")
+    expect not last_words("1", "STATUS\n".repeat(500)).contains("BYE")
     expect receive("op") == "ROTATION 2 dock=- turn=requested waiting=1(disconnected)\n"
     expect send("spare", "STATION 1\n") == "OK\nROTATION 2 work red\n"
     expect send("spare", "CLEAR 2\n") == "OK\nROTATION 3 skip -\n"
@@ -927,7 +830,7 @@ test "a connection that drips its first line stays, but only until its room is n
       expect not write_bytes("stranger", " ", 1s).is_closed()
     }
 
-    expect send("two", "STATION 2\n") == "OK\nROTATION 1 skip -\n"
+    expect send("2", "STATION 2\n") == "OK\nROTATION 1 skip -\n"
     expect last_words("stranger") == "BYE full\n"
   })
 }
@@ -1014,7 +917,7 @@ test "a disconnect that races with two reconnections leaves the number with at m
     with scenarios {
   with_two_shirts(() => {
     replies = simulate(only: [], () => tasks.map_index(3, i => if i == 0 {
-      close("two")
+      close("2")
       ""
     } else {
       send("rival-{i}", "STATION 2\n")

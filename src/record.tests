@@ -2,20 +2,14 @@
 import file_details
 import io
 import tasks
-import server/scenarios {
-  checkpoint, kill, power_loss, send_sigterm, set_disk_fault, start, wait, write_bytes,
-}
+import server/scenarios { checkpoint, kill, power_loss, send_sigterm, set_disk_fault, start, wait }
 import ./main
+import ./scenes/helpers { receive, send }
 
 with scenarios
 
 fn with_data(scenario: fn()) {
   scenarios.run(main.main, settings: ["--port", "8090", "--data", "shop/data"], scenario)
-}
-
-// Sends text on the named connection, which stays open, and returns what arrives within a second.
-fn send(connection: Str, text: Str) -> Text {
-  write_bytes(connection, text, 1s).bytes().utf8_lossy()
 }
 
 // Runs another server, which has to say why it can't use the folder, and never listen.
@@ -52,26 +46,26 @@ test "a report from before a restart is stale" {
   with_data(() => {
     expect join_fresh_run("op") == 1
     _ = send("op", "LOAD red\nOFF 5\nTURN 1\n")
-    expect send("one", "STATION 1\nCLEAR 2\n").ends_with("OK\nROTATION 2 clear red\n")
+    expect send("1", "STATION 1\nCLEAR 2\n").ends_with("OK\nROTATION 2 clear red\n")
     kill()
     start([])
 
-    first = join_fresh_run("op-2")
-    expect send("op-2", "STATUS\n").contains("STATION 5 skip - disconnected\n")
-    _ = send("op-2", "LOAD blue\nTURN {first}\nTURN {first + 1}\n")
-    expect send("one-2", "STATION 1\nCLEAR 2\n")
+    first = join_fresh_run("op-again")
+    expect send("op-again", "STATUS\n").contains("STATION 5 skip - disconnected\n")
+    _ = send("op-again", "LOAD blue\nTURN {first}\nTURN {first + 1}\n")
+    expect send("1-again", "STATION 1\nCLEAR 2\n")
       == "OK\nROTATION {first + 1} work blue\nERR stale\n"
-    expect send("op-2", "") == "ROTATION {first + 1} dock=- turn=requested waiting=1\n"
+    expect receive("op-again") == "ROTATION {first + 1} dock=- turn=requested waiting=1\n"
     expect 3 <= first <= 1002
   })
 }
 
 test "a restart forgets who has quit" {
   with_data(() => {
-    expect send("one", "STATION 1\nQUIT\n") == "OK\nROTATION 1 skip -\nOK\nBYE quit\n"
+    expect send("1", "STATION 1\nQUIT\n") == "OK\nROTATION 1 skip -\nOK\nBYE quit\n"
     restart_after(:stopped)
     first = join_fresh_run("op")
-    expect send("one-2", "STATION 1\n") == "OK\nROTATION {first} skip -\n"
+    expect send("1-again", "STATION 1\n") == "OK\nROTATION {first} skip -\n"
   })
 }
 
@@ -90,7 +84,7 @@ fn turn(connection: Str, from: Int, count: Int) -> Int {
 fn expect_to_follow(name: Str, told: Int) -> Int {
   first = join_fresh_run(name)
   expect told < first <= told + 1000
-  expect send("{name}-one", "STATION 1\nCLEAR {told}\n").ends_with("ERR stale\n")
+  expect send("{name}-station", "STATION 1\nCLEAR {told}\n").ends_with("ERR stale\n")
   first
 }
 
@@ -146,7 +140,7 @@ test "a client that joins is told nothing until the run's first number is saved"
     start([])
     expect send("op", "OPERATOR\n") == ""
     wait(20s)
-    expect send("op", "") == "OK\nROTATION 101 dock=- turn=held waiting=-\n"
+    expect receive("op") == "OK\nROTATION 101 dock=- turn=held waiting=-\n"
   })
 }
 
@@ -156,9 +150,9 @@ test "a later save doesn't hold up newcomers, who may have the files that it nee
     set_disk_fault(:slow(5s))
     expect turn("op", told, 1) == 100
     expect send("stranger", "junk\n") == "ERR syntax\n"
-    expect send("one", "STATION 1\nCLEAR 100\n") == "OK\nROTATION 100 skip -\n"
+    expect send("1", "STATION 1\nCLEAR 100\n") == "OK\nROTATION 100 skip -\n"
     wait(20s)
-    expect send("one", "") == "OK\n"
+    expect receive("1") == "OK\n"
   })
 }
 
@@ -265,7 +259,7 @@ test "a server whose folder is replaced in the middle of a save doesn't use thos
     scenarios.write_file(record_path, copied)
     _ = send("op", "TURN 100\n")
     wait(10s)
-    expect not send("op", "").contains("ROTATION 101")
+    expect not receive("op").contains("ROTATION 101")
     expect since.exit_codes() == [1] and read_record() == copied
   })
 }
