@@ -3,7 +3,7 @@ import sim
 import tasks
 import server/scenarios { checkpoint, close, send_sigterm, start, wait, write_bytes }
 import ./scenes/helpers {
-  ask, expect_accepted, go_on, last_words, link_of, quit, receive, send, status_has, summary,
+  ask, expect_accepted, go_on, last_words, quit, receive, send, status_of, summary,
   with_all_stations, with_program, with_server, with_two_shirts,
 }
 
@@ -15,7 +15,7 @@ test "the dock holds one shirt, which is unloaded by name" with scenarios {
     expect send("op", "STATUS\r\n").starts_with("CAROUSEL 1 dock=red ")
     expect send("op", "UNLOAD blue\nUNLOAD red\n")
       == "ERR not_at_dock\nOK\nROTATION 1 dock=- turn=held waiting=-\n"
-    expect send("op", "STATUS\n").starts_with("CAROUSEL 1 dock=- ")
+    expect summary() == "1 dock=- turn=held waiting=-"
   })
 }
 
@@ -61,12 +61,12 @@ test "a station has one connection at a time" with scenarios {
   with_server(() => {
     replies = simulate(only: [], () => tasks.map_index(3, i => send("rival-{i}", "STATION 2\n")))
     expect replies.count(reply => reply == "ERR taken\n") == 2
-    expect link_of(2) == "connected" and link_of(1) == "disconnected"
+    expect status_of(2) == "skip - connected" and status_of(1) == "skip - disconnected"
 
     winner = replies.find_where(reply => reply.starts_with("OK\n")) else panic("nobody joined")
     close("rival-{winner}")
     wait(1s)
-    expect link_of(2) == "disconnected"
+    expect status_of(2) == "skip - disconnected"
     expect send("next", "STATION 2\n").starts_with("OK\n")
   })
 }
@@ -89,7 +89,7 @@ test "a quiet station stays connected, but not one that stops in the middle of a
     _ = send("1", "STATION 1\n")
     _ = send("2", "STATION 2\nSTAT")
     wait(8h)
-    expect link_of(1) == "connected" and link_of(2) == "disconnected"
+    expect status_of(1) == "skip - connected" and status_of(2) == "skip - disconnected"
     expect receive("2") == "BYE idle\n"
   })
 }
@@ -224,7 +224,7 @@ test "the operator gets past a dead station with HOLD, OFF and a new TURN" with 
     expect summary() == "3 dock=- turn=held waiting=-"
     _ = send("op", "TURN 3\n")
     expect summary() == "4 dock=- turn=held waiting=3(disconnected)"
-    expect send("op", "STATUS\n").contains("STATION 2 off blue disconnected\n")
+    expect status_of(2) == "off blue disconnected"
   })
 }
 
@@ -301,8 +301,8 @@ test "the carousel waits for a station that is to pass, even if it disconnects" 
     expect receive("1") == "ROTATION 2 pass a\n"
     close("1")
     wait(1s)
-    expect status_has("CAROUSEL 2 dock=- turn=requested waiting=1(disconnected)")
-    expect status_has("STATION 1 pass a disconnected todo=2")
+    expect summary() == "2 dock=- turn=requested waiting=1(disconnected)"
+    expect status_of(1) == "pass a disconnected todo=2"
     for line in ["OFF 1", "PULL a"] { expect ask("op", line) == "ERR turn_requested" }
 
     expect_accepted("1", ["STATION 1", "CLEAR 2"])
@@ -318,7 +318,7 @@ test "one visit does one step, however often it's reported" with scenarios {
     close("1")
     wait(1s)
     expect_accepted("1", ["STATION 1", "CLEAR 2"])
-    expect status_has("STATION 1 clear a connected todo=1")
+    expect status_of(1) == "clear a connected todo=1"
     expect go_on(2, 8)[1].ends_with("ROTATION 8 work a\n")
   })
 }
@@ -330,7 +330,7 @@ test "a report from a station that's off does no step, and the shirt waits a lap
     expect_accepted("op", ["OFF 2"])
     expect_accepted("2", ["CLEAR 3"])
     expect_accepted("op", ["ON 2"])
-    expect status_has("STATION 2 clear b connected todo=2,3")
+    expect status_of(2) == "clear b connected todo=2,3"
 
     told = go_on(3, 13)
     expect told[3].contains("ROTATION 4 pass b\n")
@@ -346,8 +346,8 @@ test "two shirts with one label each have their own progress" with scenarios {
   with_all_stations(() => {
     expect_accepted("op", ["LOAD x 1", "TURN 1", "LOAD x 2"])
     _ = go_on(2, 3)
-    expect status_has("STATION 1 pass x connected todo=2")
-    expect status_has("STATION 2 pass x connected todo=done")
+    expect status_of(1) == "pass x connected todo=2"
+    expect status_of(2) == "pass x connected todo=done"
     expect_accepted("5", ["SPOIL 3"])  // Its platen is empty, so this spoils nothing.
 
     told = go_on(3, 8)
@@ -377,11 +377,11 @@ test "a spoiled shirt is passed by all, and has to be pulled" with scenarios {
     expect ask("1", "SPOIL 3") == "ERR early"
     expect send("1", "SPOIL 2\n") == "OK\nROTATION 3 work d\n"
     expect receive("2").ends_with("ROTATION 3 pass c\n")
-    expect status_has("STATION 1 work d connected")
-    expect status_has("STATION 2 pass c connected todo=spoiled")
+    expect status_of(1) == "work d connected"
+    expect status_of(2) == "pass c connected todo=spoiled"
 
     expect_accepted("1", ["CLEAR 3", "SPOIL 3", "CLEAR 3"])
-    expect status_has("STATION 1 clear d connected todo=spoiled")
+    expect status_of(1) == "clear d connected todo=spoiled"
 
     expect go_on(3, 7)[0].ends_with("ROTATION 7 dock=c turn=held waiting=5 todo=spoiled\n")
     expect ask("op", "UNLOAD c") == "ERR spoiled"
@@ -396,7 +396,7 @@ test "a station that's off can spoil its shirt" with scenarios {
   with_all_stations(() => {
     expect_accepted("op", ["LOAD a 2", "TURN 1", "OFF 1"])
     expect_accepted("1", ["SPOIL 2"])
-    expect status_has("STATION 1 off a connected todo=spoiled")
+    expect status_of(1) == "off a connected todo=spoiled"
   })
 }
 
@@ -417,11 +417,10 @@ test "a SPOIL that races with the turn spoils its own shirt or none, and never t
     )
 
     expect answer is "OK" | "ERR stale"
-    expect status_has("STATION 1 work c connected todo=1")
-    expect status_has(
-      "STATION 2 pass b connected todo={if answer == "OK" { "spoiled" } else { "done" }}"
-    )
-    expect status_has("STATION 3 pass a connected todo=done")
+    expect status_of(1) == "work c connected todo=1"
+    todo = if answer == "OK" { "spoiled" } else { "done" }
+    expect status_of(2) == "pass b connected todo={todo}"
+    expect status_of(3) == "pass a connected todo=done"
   })
 }
 
@@ -431,7 +430,7 @@ test "shirts go past a station that has quit, and the operator is told so" with 
   with_all_stations(() => {
     quit("3")
     expect receive("op") == "ROTATION 1 dock=- turn=held waiting=- quit=3\n"
-    expect status_has("STATION 3 off - disconnected")
+    expect status_of(3) == "off - disconnected"
     expect send("op", "LOAD a 1,4\n")
       == "OK\nROTATION 1 dock=a turn=held waiting=- quit=3 todo=1,4\n"
 
@@ -453,7 +452,7 @@ test "a station is listed until the operator switches it, even if it joins again
     expect send("op", "ON 2\n") == "OK\nROTATION 1 dock=- turn=held waiting=- quit=4\n"
     expect receive("again") == "ROTATION 1 skip -\n"
     expect send("op", "OFF 4\n") == "OK\nROTATION 1 dock=- turn=held waiting=-\n"
-    expect status_has("STATION 4 off - disconnected")
+    expect status_of(4) == "off - disconnected"
   })
 }
 
@@ -477,9 +476,9 @@ test "only a station can quit, and only by saying so" with scenarios {
     for line in ["QUIT 2", "quit"] { expect ask("2", line) == "ERR syntax" }
     close("5")
     wait(1s)
-    expect status_has("CAROUSEL 1 dock=- turn=held waiting=-")
-    expect status_has("STATION 2 skip - connected")
-    expect status_has("STATION 5 skip - disconnected")
+    expect summary() == "1 dock=- turn=held waiting=-"
+    expect status_of(2) == "skip - connected"
+    expect status_of(5) == "skip - disconnected"
   })
 }
 
@@ -488,10 +487,10 @@ test "a report still stands after its station quits" with scenarios {
     expect_accepted("op", ["LOAD a 1,1", "TURN 1"])
     expect_accepted("1", ["CLEAR 2"])
     quit("1")
-    expect status_has("STATION 1 off a disconnected todo=1")
+    expect status_of(1) == "off a disconnected todo=1"
     expect_accepted("op", ["ON 1"])
-    expect status_has("CAROUSEL 2 dock=- turn=held waiting=-")
-    expect status_has("STATION 1 clear a disconnected todo=1")
+    expect summary() == "2 dock=- turn=held waiting=-"
+    expect status_of(1) == "clear a disconnected todo=1"
   })
 }
 
@@ -499,9 +498,9 @@ test "QUIT isn't a report, and does no step" with scenarios {
   with_all_stations(() => {
     expect_accepted("op", ["LOAD a 1", "TURN 1", "OFF 1"])
     quit("1")
-    expect status_has("STATION 1 off a disconnected todo=1")
+    expect status_of(1) == "off a disconnected todo=1"
     expect_accepted("op", ["ON 1"])
-    expect status_has("STATION 1 work a disconnected todo=1")
+    expect status_of(1) == "work a disconnected todo=1"
   })
 }
 
@@ -510,8 +509,8 @@ test "a station that's off can quit, and its later lines are discarded" with sce
     expect_accepted("op", ["LOAD c", "TURN 1", "OFF 1"])
     _ = receive("1")
     expect last_words("1", "QUIT\nSPOIL 2\n") == "OK\nBYE quit\n"
-    expect status_has("CAROUSEL 2 dock=- turn=held waiting=- quit=1")
-    expect status_has("STATION 1 off c disconnected")
+    expect summary() == "2 dock=- turn=held waiting=- quit=1"
+    expect status_of(1) == "off c disconnected"
   })
 }
 
@@ -523,7 +522,7 @@ test "a station that has quit can join again at once, even if the server was ful
 
     // The end of the first connection doesn't take the number from the second.
     wait(1m)
-    expect link_of(2) == "connected"
+    expect status_of(2) == "off - connected"
   })
 }
 
@@ -559,8 +558,8 @@ test "the lines after a refused QUIT are run" with scenarios {
   with_all_stations(() => {
     expect_accepted("op", ["LOAD a 1", "TURN 1"])
     expect ask("1", "QUIT\nSPOIL 2\nQUIT") == "ERR unreported\nOK\nOK\nBYE quit"
-    expect status_has("CAROUSEL 2 dock=- turn=held waiting=- quit=1")
-    expect status_has("STATION 1 off a disconnected todo=spoiled")
+    expect summary() == "2 dock=- turn=held waiting=- quit=1"
+    expect status_of(1) == "off a disconnected todo=spoiled"
   })
 }
 
@@ -571,8 +570,8 @@ test "a report may bring the next shirt at once, and then OFF lets the station q
     expect send("1", "CLEAR 2\nQUIT\n").ends_with("OK\nROTATION 3 work b\nERR unreported\n")
     expect_accepted("op", ["OFF 1"])
     quit("1")
-    expect status_has("CAROUSEL 3 dock=- turn=held waiting=2 quit=1")
-    expect status_has("STATION 1 off b disconnected todo=1")
+    expect summary() == "3 dock=- turn=held waiting=2 quit=1"
+    expect status_of(1) == "off b disconnected todo=1"
   })
 }
 
@@ -706,7 +705,7 @@ test "a connection that never joins is dropped after 60 s, and takes no number" 
   with_server(() => {
     expect send("stranger", each("", "STATION 1")) == ""
     wait(57s)
-    expect link_of(1) == "disconnected"
+    expect status_of(1) == "skip - disconnected"
     expect receive("stranger") == ""
 
     wait(2s)
@@ -731,7 +730,7 @@ test "a station that stops reading is dropped after 60 s, which frees its number
     _ = send("op", "HOLD\n{"OFF 2\nON 2\n".repeat(2000)}TURN 3\n")
     wait(58s)
     expect last_words("rival", "STATION 2\n") == "ERR taken\n"
-    expect link_of(2) == "connected"
+    expect status_of(2) == "work red connected"
 
     wait(4s)
     expect_two_is_replaceable()
@@ -749,7 +748,7 @@ test "a station that stops in the middle of a line is dropped after 60 s, whatev
       _ = send("op", "HOLD\nOFF 2\nON 2\nTURN 3\n")
     }
 
-    expect link_of(2) == "connected"
+    expect status_of(2) == "work red connected"
     wait(3s)
     expect_two_is_replaceable()
     expect last_words("2").ends_with("BYE idle\n")
@@ -790,7 +789,8 @@ test "a full server turns a newcomer away, and keeps those who have joined" with
     _ = send("2", "STATION 2\n")
     wait(each(0s, 8h))
     expect last_words("3", "STATION 3\n") == "BYE full\n"
-    expect [1, 2, 3].map(link_of) == ["connected", "connected", "disconnected"]
+    expect [1, 2, 3].map(status_of)
+      == ["skip - connected", "skip - connected", "skip - disconnected"]
 
     close("2")
     wait(1s)
@@ -889,13 +889,12 @@ fn expect_screens_match_status(edit screens: Screens) {
   now = summary()
   if screens.get(0) is some(screen) { expect screen == "ROTATION {now}" }
 
-  status = send("op", "STATUS\n")
   for station in 1..=3 {
     if screens.get(station) is some(screen) {
       job = screen.trim_prefix("ROTATION {now.cut(' ').0} ")
-      expect status.contains("STATION {station} {job} connected\n")
+      expect status_of(station) == "{job} connected"
     } else {
-      expect link_of(station) == "disconnected"
+      expect status_of(station).ends_with(" disconnected")
     }
   }
 }

@@ -42,20 +42,19 @@ pub fn quit(connection: Str) {
 
 // ## Looking at STATUS
 
-// The last word of a station's line in STATUS.
-pub fn link_of(station: Int) -> Text {
-  status = send("op", "STATUS\n")
-  line = status.lines().first_where(line => line.starts_with("STATION {station} "))
-    else panic("STATUS left out a station")
-  line.cut_last(' ').1 else panic("the line has one word")
+// Asks as the operator, which uses up its unread notices, and returns the rest of the one line that
+// begins with `start`.
+fn status_line(start: Str) -> Text {
+  lines = send("op", "STATUS\n").lines().filter_map(line => line.strip_prefix(start))
+  [rest] = lines else panic("STATUS has {lines.size} lines that begin with {start}")
+  rest
 }
 
-// The first line of STATUS, without its first word.
-pub fn summary() -> Text {
-  send("op", "STATUS\n").lines().filter_map(line => line.strip_prefix("CAROUSEL ")).join("\n")
-}
+// The rest of the CAROUSEL line, as in "3 dock=- turn=requested waiting=1,2".
+pub fn summary() -> Text { status_line("CAROUSEL ") }
 
-pub fn status_has(line: Str) -> Bool { ask("op", "STATUS").lines().has(line) }
+// The rest of a station's line, as in "work red connected todo=1".
+pub fn status_of(station: Int) -> Text { status_line("STATION {station} ") }
 
 // ## Setting a scene
 
