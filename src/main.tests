@@ -1,4 +1,5 @@
-// These tests run the real main on a simulated network and clock.
+// The server as a whole: how it starts and stops, and what it does at its limits. The tests of each
+// rule are in scenes/, and those that need --data are in record.tests.
 import sim
 import tasks
 import server/scenarios { checkpoint, close, send_sigterm, start, wait, write_bytes }
@@ -6,16 +7,26 @@ import ./scenes/helpers {
   last_words, quit, receive, send, status_of, summary, with_program, with_server, with_two_shirts,
 }
 
-test "a typo is refused, and a line that's too long ends the connection" with scenarios {
-  with_server(() => {
-    expect send("op", "LAOD red\n\n") == "ERR syntax\nERR syntax\n"
-    reply = write_bytes("op", "LOAD {"x".repeat(300)}\n", 1s)
-    expect reply.bytes() == "BYE too_long\n"
-    expect reply.is_closed()
+with scenarios
+
+// ## Starting and stopping
+
+test "a restarted server is empty in rotation 1, and one TURN moves it one step" {
+  with_two_shirts(() => {
+    start([])
+    expect send("new", "OPERATOR\n") == "OK\nROTATION 1 dock=- turn=held waiting=-\n"
+    expect send("new", "TURN 1\n") == "OK\nROTATION 2 dock=- turn=held waiting=-\n"
   })
 }
 
-test "a shutdown doesn't wait for an idle client" with scenarios {
+test "a second server on the same port fails, and leaves the first alone" {
+  with_two_shirts(() => {
+    expect scenarios.run_command("--port 8090").exit_code == 1
+    expect summary() == "3 dock=- turn=requested waiting=1,2"
+  })
+}
+
+test "a shutdown doesn't wait for an idle client" {
   with_server(() => {
     since = checkpoint()
     send_sigterm()
@@ -25,148 +36,7 @@ test "a shutdown doesn't wait for an idle client" with scenarios {
   })
 }
 
-test "a connection that doesn't say who it is gets closed" with scenarios {
-  with_server(() => {
-    reply = write_bytes("stranger", "LOAD red\nOPERATOR\n", 1s)
-    expect reply.bytes() == "ERR syntax\n"
-    expect reply.is_closed()
-  })
-}
-
-test "neither role can use the other's commands" with scenarios {
-  with_server(() => {
-    _ = send("1", "STATION 1\n")
-    expect send(
-      "1",
-      "{each("LOAD red", "UNLOAD red", "PULL a", "TURN 1", "HOLD", "ON 1", "OFF 2")}\n",
-    ) == "ERR not_allowed\n"
-    expect send("op", "{each("CLEAR", "SPOIL")} 1\n") == "ERR not_allowed\n"
-  })
-}
-
-test "a station has one connection at a time" with scenarios {
-  with_server(() => {
-    replies = simulate(only: [], () => tasks.map_index(3, i => send("rival-{i}", "STATION 2\n")))
-    expect replies.count(reply => reply == "ERR taken\n") == 2
-    expect status_of(2) == "skip - connected" and status_of(1) == "skip - disconnected"
-
-    winner = replies.find_where(reply => reply.starts_with("OK\n")) else panic("nobody joined")
-    close("rival-{winner}")
-    wait(1s)
-    expect status_of(2) == "skip - disconnected"
-    expect send("next", "STATION 2\n").starts_with("OK\n")
-  })
-}
-
-test "a hundred operators can join, and they don't keep a station out" with scenarios {
-  with_server(() => {
-    for i in 1..100 { expect send("op-{i}", "OPERATOR\n").starts_with("OK\n") }
-    expect send("extra", "OPERATOR\n") == "ERR taken\n"
-    expect send("1", "STATION 1\n").starts_with("OK\n")
-    close("op-1")
-    wait(1s)
-    expect send("next", "OPERATOR\n").starts_with("OK\n")
-    expect send("last", "OPERATOR\n") == "ERR taken\n"
-  })
-}
-
-test "a quiet station stays connected, but not one that stops in the middle of a line"
-    with scenarios {
-  with_server(() => {
-    _ = send("1", "STATION 1\n")
-    _ = send("2", "STATION 2\nSTAT")
-    wait(8h)
-    expect status_of(1) == "skip - connected" and status_of(2) == "skip - disconnected"
-    expect receive("2") == "BYE idle\n"
-  })
-}
-
-test "a restarted server is empty in rotation 1, and one TURN moves it one step" with scenarios {
-  with_two_shirts(() => {
-    start([])
-    expect send("new", "OPERATOR\n") == "OK\nROTATION 1 dock=- turn=held waiting=-\n"
-    expect send("new", "TURN 1\n") == "OK\nROTATION 2 dock=- turn=held waiting=-\n"
-  })
-}
-
-test "a station that has quit can join again at once, even if the server was full" with scenarios {
-  with_one_free_slot(() => {
-    _ = send("2", "STATION 2\n")
-    quit("2")
-    expect send("again", "STATION 2\n") == "OK\nROTATION 1 off -\n"
-
-    // The end of the first connection doesn't take the number from the second.
-    wait(1m)
-    expect status_of(2) == "off - connected"
-  })
-}
-
-// ## Dropping connections
-
-test "a connection that never joins is dropped after 60 s, and takes no number" with scenarios {
-  with_server(() => {
-    expect send("stranger", each("", "STATION 1")) == ""
-    wait(57s)
-    expect status_of(1) == "skip - disconnected"
-    expect receive("stranger") == ""
-
-    wait(2s)
-    expect last_words("stranger") == "BYE idle\n"
-    expect send("1", "STATION 1\n") == "OK\nROTATION 1 skip -\n"
-  })
-}
-
-// For a scenario of with_two_shirts in which the server has just dropped station 2. The operator is
-// told, the carousel still waits for it, and another connection can take over its work.
-fn expect_two_is_replaceable() {
-  expect receive("op") == "ROTATION 3 dock=- turn=requested waiting=1,2(disconnected)\n"
-  _ = send("1", "CLEAR 3\n")
-  expect summary() == "3 dock=- turn=requested waiting=2(disconnected)"
-  expect send("spare", "STATION 2\n") == "OK\nROTATION 3 work red\n"
-  expect send("spare", "CLEAR 3\n") == "OK\nROTATION 4 work blue\n"
-}
-
-test "a station that stops reading is dropped after 60 s, which frees its number" with scenarios {
-  with_two_shirts(() => {
-    // These notices are more than the 64 KB that a simulated connection holds.
-    _ = send("op", "HOLD\n{"OFF 2\nON 2\n".repeat(2000)}TURN 3\n")
-    wait(58s)
-    expect last_words("rival", "STATION 2\n") == "ERR taken\n"
-    expect status_of(2) == "work red connected"
-
-    wait(4s)
-    expect_two_is_replaceable()
-    expect not last_words("2", "CLEAR 4\n").contains("OK")
-    expect summary() == "4 dock=- turn=held waiting=2,3(disconnected)"
-  })
-}
-
-test "a station that stops in the middle of a line is dropped after 60 s, whatever it's sent"
-    with scenarios {
-  with_two_shirts(() => {
-    expect send("2", "CLEAR 3") == ""
-    for _ in 0..3 {
-      wait(19s)
-      _ = send("op", "HOLD\nOFF 2\nON 2\nTURN 3\n")
-    }
-
-    expect status_of(2) == "work red connected"
-    wait(3s)
-    expect_two_is_replaceable()
-    expect last_words("2").ends_with("BYE idle\n")
-  })
-}
-
-test "a line may have 256 bytes, and a station that sends more is dropped" with scenarios {
-  ending = each("\n", "\r\n")
-  with_two_shirts(() => {
-    expect send("2", "CLEAR 2".pad_end(256) + ending) == "ERR stale\n"
-    expect last_words("2", "CLEAR 3".pad_end(257) + ending) == "BYE too_long\n"
-    expect_two_is_replaceable()
-  })
-}
-
-// ## The server's limits
+// ## The listener's limits
 
 // Runs `scenario` on a server with these limits, once the operator and station 1 have joined.
 fn with_limits(limits: listener.Options, scenario: fn()) {
@@ -186,7 +56,7 @@ fn with_one_free_slot(scenario: fn()) {
   with_limits(listener.Options { ..talk.options, max_connections: 3 }, scenario)
 }
 
-test "a full server turns a newcomer away, and keeps those who have joined" with scenarios {
+test "a full server turns a newcomer away, and keeps those who have joined" {
   with_one_free_slot(() => {
     _ = send("2", "STATION 2\n")
     wait(each(0s, 8h))
@@ -200,7 +70,7 @@ test "a full server turns a newcomer away, and keeps those who have joined" with
   })
 }
 
-test "a connection that hasn't joined can't keep a station out of a full server" with scenarios {
+test "a connection that hasn't joined can't keep a station out of a full server" {
   with_one_free_slot(() => {
     expect send("stranger", each("", "STAT")) == ""
     wait(5s)
@@ -209,23 +79,7 @@ test "a connection that hasn't joined can't keep a station out of a full server"
   })
 }
 
-test "a station that's stopped by its memory limit frees its number, and is still waited for"
-    with scenarios {
-  sim.allow_panics(1)
-  limits = listener.Options { ..talk.options, limits: tasks.Limits { memory: 16 << 10 } }
-  with_limits(limits, () => {
-    _ = send("op", "LOAD red\nTURN 1\nTURN 2\n")
-
-    // The replies are held back to be sent together, and they don't fit.
-    expect not last_words("1", "STATUS\n".repeat(500)).contains("BYE")
-    expect receive("op") == "ROTATION 2 dock=- turn=requested waiting=1(disconnected)\n"
-    expect send("spare", "STATION 1\n") == "OK\nROTATION 2 work red\n"
-    expect send("spare", "CLEAR 2\n") == "OK\nROTATION 3 skip -\n"
-  })
-}
-
-test "a connection that drips its first line stays, but only until its room is needed"
-    with scenarios {
+test "a connection that drips its first line stays, but only until its room is needed" {
   with_one_free_slot(() => {
     for _ in 0..4 {
       wait(50s)
@@ -237,27 +91,28 @@ test "a connection that drips its first line stays, but only until its room is n
   })
 }
 
-test "a second server on the same port fails, and leaves the first alone" with scenarios {
-  with_two_shirts(() => {
-    expect scenarios.run_command("--port 8090").exit_code == 1
-    expect summary() == "3 dock=- turn=requested waiting=1,2"
+test "a station that has quit can join again at once, even if the server was full" {
+  with_one_free_slot(() => {
+    _ = send("2", "STATION 2\n")
+    quit("2")
+    expect send("again", "STATION 2\n") == "OK\nROTATION 1 off -\n"
+
+    // The end of the first connection doesn't take the number from the second.
+    wait(1m)
+    expect status_of(2) == "off - connected"
   })
 }
 
-test "a disconnect that races with two reconnections leaves the number with at most one"
-    with scenarios {
-  with_two_shirts(() => {
-    replies = simulate(only: [], () => tasks.map_index(3, i => if i == 0 {
-      close("2")
-      ""
-    } else {
-      send("rival-{i}", "STATION 2\n")
-    }))
+test "a station that's stopped by its memory limit frees its number, and is still waited for" {
+  sim.allow_panics(1)
+  limits = listener.Options { ..talk.options, limits: tasks.Limits { memory: 16 << 10 } }
+  with_limits(limits, () => {
+    _ = send("op", "LOAD red\nTURN 1\nTURN 2\n")
 
-    winners = replies.count(reply => reply == "OK\nROTATION 3 work red\n")
-    expect winners <= 1
-    expect replies.count(reply => reply == "ERR taken\n") == 2 - winners
-    holder = if winners == 1 { "2" } else { "2(disconnected)" }
-    expect summary() == "3 dock=- turn=requested waiting=1,{holder}"
+    // The replies are held back to be sent together, and they don't fit.
+    expect not last_words("1", "STATUS\n".repeat(500)).contains("BYE")
+    expect receive("op") == "ROTATION 2 dock=- turn=requested waiting=1(disconnected)\n"
+    expect send("spare", "STATION 1\n") == "OK\nROTATION 2 work red\n"
+    expect send("spare", "CLEAR 2\n") == "OK\nROTATION 3 skip -\n"
   })
 }
