@@ -11,6 +11,15 @@ with scenarios
 
 // ## Starting and stopping
 
+test "a missing, bad or unknown option is explained, and the server exits with 2" {
+  (arguments, reason) =
+    each(("", "--port"), ("--port 70000", "0 to 65535"), ("--port 8090 --speed 2", "--speed"))
+  scenarios.run(main, autostart: false, () => {
+    ended = scenarios.run_command(arguments)
+    expect ended.exit_code == 2 and ended.stdout == "" and ended.stderr.contains(reason)
+  })
+}
+
 test "a restarted server is empty in rotation 1, and one TURN moves it one step" {
   with_two_shirts(() => {
     start([])

@@ -4,7 +4,7 @@ import io
 import tasks
 import server/scenarios { checkpoint, kill, power_loss, send_sigterm, set_disk_fault, start, wait }
 import ./main
-import ./scenes/helpers { receive, send }
+import ./scenes/helpers { ask, receive, send }
 
 with scenarios
 
@@ -180,6 +180,11 @@ fn move(from: Path, to: Path) {
     .run_function(() => io.rename(from, to, durable: false) catch e { panic("{e}") })
 }
 
+fn make_link(path: Path, to: Path) {
+  scenarios.main_host()
+    .run_function(() => file_details.make_symlink(to, path) catch e { panic("{e}") })
+}
+
 fn read_record() -> Text {
   scenarios.read_file(record_path) else panic("there's no record")
 }
@@ -218,6 +223,26 @@ test "a server whose folder was replaced stops, and leaves the new one to its ri
     rival.signal(:kill)
     start([])
     _ = expect_to_follow("next", 201)
+  })
+}
+
+test "a folder that is back in place by the next save doesn't count as moved" {
+  with_data(() => {
+    expect join_fresh_run("op") == 1
+    move("shop/data", "shop/aside")
+    expect turn("op", 1, 49) == 50
+    move("shop/aside", "shop/data")
+    for rotation in 50..=249 { expect ask("op", "TURN {rotation}") == "OK" }
+  })
+}
+
+test "a folder counts as moved even if a link to it is left at its old name" {
+  with_data(() => {
+    expect join_fresh_run("op") == 1
+    move("shop/data", "shop/aside")
+    expect turn("op", 1, 49) == 50
+    make_link("shop/data", to: "aside")
+    expect_to_stop_below(101, from: 50)
   })
 }
 
@@ -305,10 +330,7 @@ test "a record that can't be read isn't taken for a new folder" {
 
 test "the record may be a link to another file in the folder" {
   scenarios.run(main.main, autostart: false, files: [("data/kept", encode(500))], () => {
-    scenarios.main_host().run_function(() => {
-      file_details.make_symlink("kept", "data/next-rotation") catch e { panic("{e}") }
-    })
-
+    make_link("data/next-rotation", to: "kept")
     start(["--port", "8090", "--data", "data"])
     expect join_fresh_run("op") == 500
     expect scenarios.read_file("data/kept") == encode(600)

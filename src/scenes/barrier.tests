@@ -1,7 +1,9 @@
 // When the carousel turns, and when it waits.
 import tasks
 import server/scenarios { close, wait }
-import ./helpers { receive, send, status_of, summary, with_server, with_two_shirts }
+import ./helpers {
+  expect_accepted, receive, send, status_of, summary, with_server, with_two_shirts,
+}
 
 with scenarios
 
@@ -85,6 +87,17 @@ test "a disconnect that races with the other reports never turns the carousel" {
     )
     wait(1s)
     expect summary() == "3 dock=- turn=requested waiting=2(disconnected)"
+  })
+}
+
+test "a request to turn stands after the operator who made it disconnects" {
+  with_server(() => {
+    expect_accepted("1", ["STATION 1"])
+    expect_accepted("other", ["OPERATOR", "LOAD a", "TURN 1", "TURN 2"])
+    close("other")
+    _ = receive("op")
+    expect_accepted("1", ["CLEAR 2"])
+    expect receive("op") == "ROTATION 3 dock=- turn=held waiting=2(disconnected)\n"
   })
 }
 

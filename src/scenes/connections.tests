@@ -1,7 +1,9 @@
 // Who may join, which lines they may send, and when they are dropped.
 import tasks
 import server/scenarios { close, wait, write_bytes }
-import ./helpers { last_words, receive, send, status_of, summary, with_server, with_two_shirts }
+import ./helpers {
+  ask, expect_accepted, last_words, receive, send, status_of, summary, with_server, with_two_shirts,
+}
 
 with scenarios
 
@@ -12,6 +14,17 @@ test "a connection that doesn't say who it is gets closed" {
     reply = write_bytes("stranger", "LOAD red\nOPERATOR\n", 1s)
     expect reply.bytes() == "ERR syntax\n"
     expect reply.is_closed()
+  })
+}
+
+test "a connection that speaks HTTP is closed with nothing sent" {
+  with_server(() => { expect last_words("stranger", "GET / HTTP/1.1\r\n") == "" })
+}
+
+test "a first line may have 256 bytes, and no more" {
+  with_server(() => {
+    expect last_words("stranger", "OPERATOR".pad_end(257) + "\n") == "BYE too_long\n"
+    expect_accepted("other", ["OPERATOR".pad_end(256)])
   })
 }
 
@@ -69,6 +82,24 @@ test "a typo is refused, and a line that's too long ends the connection" {
   })
 }
 
+test "extra spaces and tabs are accepted, and so are leading zeros, except in a route" {
+  with_server(() => {
+    expect_accepted("other", ["  OPERATOR  ", "LOAD   red   1,2", "TURN\t001", "OFF 03"])
+    expect_accepted("1", ["STATION 01", "CLEAR 0002"])
+    expect status_of(1) == "clear red connected todo=2"
+    expect status_of(3) == "off - disconnected"
+    expect ask("other", "LOAD b 01") == "ERR syntax"
+  })
+}
+
+test "a second role, or a label that isn't text, is refused like a typo" {
+  with_server(() => {
+    for line in ["OPERATOR", "STATION 1"] { expect ask("op", line) == "ERR syntax" }
+    expect write_bytes("op", concat(["LOAD ", [0xFF], "\n"]), 1s).bytes() == "ERR syntax\n"
+    expect_accepted("op", ["HOLD"])
+  })
+}
+
 test "neither role can use the other's commands" {
   with_server(() => {
     _ = send("1", "STATION 1\n")
@@ -77,6 +108,22 @@ test "neither role can use the other's commands" {
       "{each("LOAD red", "UNLOAD red", "PULL a", "TURN 1", "HOLD", "ON 1", "OFF 2")}\n",
     ) == "ERR not_allowed\n"
     expect send("op", "{each("CLEAR", "SPOIL")} 1\n") == "ERR not_allowed\n"
+  })
+}
+
+test "syntax comes before not_allowed, then turn_requested, and then the dock's own reasons" {
+  with_server(() => {
+    expect_accepted("1", ["STATION 1"])
+    expect_accepted("op", ["LOAD a", "TURN 1", "LOAD b", "TURN 2"])
+    for line in ["LOAD c", "UNLOAD c"] { expect ask("op", line) == "ERR turn_requested" }
+    expect ask("op", "LOAD c 6") == "ERR syntax"
+    expect ask("op", "CLEAR 1") == "ERR not_allowed"
+    expect ask("1", "LOAD c 6") == "ERR syntax"
+    for line in ["LOAD c", "TURN 1"] { expect ask("1", line) == "ERR not_allowed" }
+
+    expect_accepted("op", ["HOLD"])
+    expect ask("op", "LOAD c") == "ERR occupied"
+    expect ask("op", "UNLOAD c") == "ERR not_at_dock"
   })
 }
 

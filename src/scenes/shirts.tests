@@ -42,6 +42,17 @@ test "a shirt that passes every station comes back to the dock" {
   })
 }
 
+test "a shirt with no route that isn't unloaded is worked on again" {
+  with_server(() => {
+    expect_accepted("1", ["STATION 1"])
+    expect_accepted("op", ["OFF 2", "OFF 3", "OFF 4", "OFF 5", "LOAD a", "TURN 1"])
+    expect_accepted("1", ["CLEAR 2"])
+    for rotation in 2..=7 { expect_accepted("op", ["TURN {rotation}"]) }
+    expect receive("1").ends_with("ROTATION 8 work a\n")
+    expect summary() == "8 dock=- turn=held waiting=1"
+  })
+}
+
 test "PULL takes off a shirt with the longest route, for a station that's off" {
   with_all_stations(() => {
     route = "5,".repeat(19) + "5"
