@@ -1,32 +1,30 @@
 // Has clients of the built server close only their sending side, which a simulated one can't do.
-// The program's path is in PROGRAM, and a free port in PORT.
-import exec
 import net
-import settings
 import tasks
-import server/listener
+import ./harness { Client, Setup }
 
-// Sends this text in one write, closes the sending side, and reads to the end, which can't be a
-// reset. Returns the lines that aren't notices.
+// Returns the lines that aren't notices, up to the end of the connection, which can't be a reset.
+fn read_replies(edit client: Client) -> List<Text> {
+  var replies = List<Text>()
+  loop {
+    line = client.read_line() catch :closed { return replies }
+    if not line.starts_with("ROTATION ") { replies.push(line) }
+  }
+}
+
+// Sends this text in one write, closes the sending side, and returns the replies.
 fn exchange(port: net.Port, text: Str) -> List<Text> {
-  socket = net.connect("127.0.0.1", port)
-  (_, replies) = tasks.all(
+  var client = harness.connect(port)
+  socket = client.socket.id()
+  (replies, _) = tasks.all(
+    () => read_replies(edit client),
     () => {
       _ = Net.write(socket, text)
       Net.shutdown(socket)
     },
-    () => read_replies(socket),
   )
 
   replies
-}
-
-fn read_replies(socket: net.Conn) -> List<Text> {
-  var client = listener.wrap_outgoing(socket.id(), 30s), replies = List<Text>()
-  loop {
-    line = client.read_line(256).utf8_lossy() catch :closed { return replies }
-    if not line.starts_with("ROTATION ") { replies.push(line) }
-  }
 }
 
 fn expect_oks(port: net.Port, text: Str, count: Size, then: [Text] = []) {
@@ -42,12 +40,8 @@ fn expect_status(port: net.Port, line: Text) {
 }
 
 fn main() {
-  port = settings.port("PORT") else panic("PORT isn't set")
-  program = Env.get("PROGRAM") else panic("PROGRAM isn't set")
-  command = exec.any_program(program, ["--port", "{port}", "--data", "data"])
-  :started(server) = exec.start(command, exec.Start { output: :pipe, error: :inherit })
-    else panic("the server didn't start")
-  if Exec.stream(server, :output)?.next() is none { panic("the server didn't listen") }
+  port = harness.free_port()
+  server = harness.start(Setup { port, data: "data" })
 
   expect_oks(port, "OPERATOR\n{"HOLD\n".repeat(5000)}OFF 1\n", 5002)
   expect_status(port, "STATION 1 off - disconnected")
@@ -66,5 +60,5 @@ fn main() {
   lines = "STATION 1\nQUIT\nSPOIL 1002\nQUIT\n{"STATUS\n".repeat(5000)}"
   expect_oks(port, lines, 1, then: ["ERR unreported", "OK", "OK", "BYE quit"])
   expect_status(port, "STATION 1 off a disconnected todo=spoiled")
-  if exec.stop(server, :term, 10s) is not :exited(0) { panic("the server didn't stop cleanly") }
+  harness.stop(server)
 }

@@ -1,63 +1,47 @@
-// Runs three shifts on the built server, with real sockets, five stations and as many operators as
-// it allows. The program's path is in PROGRAM, and a free port in PORT.
-import exec
+// Runs three shifts on the built server, with five stations and as many operators as it allows: one
+// with plain shirts, one with routes and misprints, and one in which stations keep quitting.
 import net
-import settings
 import tasks
-import server/listener
-
-const shirt_count = 5000
-const last_rotation = shirt_count + 6  // That's when the last shirt is back at the dock.
+import ./harness { Client, Setup, join }
 
 // The label is as long as one can be.
 fn shirt(number: Int) -> Text { "shirt-{number.zero_pad(26)}" }
 
-fn read_line(edit client: listener.Connection) -> Text { client.read_line(256).utf8_lossy() }
-
-fn expect_line(edit client: listener.Connection, expected: Str) {
-  line = read_line(edit client)
-  if line != expected { panic("expected {expected}, but got {line}") }
-}
-
-fn join(socket: net.Conn, role: Str) -> listener.Connection {
-  var client = listener.wrap_outgoing(socket.id(), 30s)
-  client.send("{role}\n")
-  expect_line(edit client, "OK")
-  client
-}
-
-// Has to be given every shirt, once, and in the right rotation. It repeats its reports, both at
-// once and a rotation late. If those counted, the carousel would leave a slower station behind.
-fn run_station(port: net.Port, station: Int) {
-  socket = net.connect("127.0.0.1", port)
-  var client = join(socket, "STATION {station}")
-  for number in 1..=shirt_count {
-    rotation = number + station
-    var line = ""
-    while not line.contains(" work ") { line = read_line(edit client) }
-    if line != "ROTATION {rotation} work {shirt(number)}" { panic("station {station} got {line}") }
-
-    client.send("CLEAR {rotation - 1}\n")
-    expect_line(edit client, "ERR stale")
-    client.send("CLEAR {rotation}\nCLEAR {rotation}\n")
-  }
-
-  while not read_line(edit client).contains(" skip ") {}
-}
-
 // Returns the operator's first notice for this rotation.
-fn read_notice(edit client: listener.Connection, rotation: Int) -> Text {
+fn read_notice(edit client: Client, rotation: Int) -> Text {
   loop {
-    line = read_line(edit client)
+    line = client.read_line()
     if line.starts_with("ERR") { panic("the operator got {line}") }
     if line.starts_with("ROTATION {rotation} ") { return line }
   }
 }
 
+// ## A shift with plain shirts
+
+const shirt_count = 5000
+const last_rotation = shirt_count + 6  // That's when the last shirt is back at the dock.
+
+// Has to be given every shirt, once, and in the right rotation. It repeats its reports, both at
+// once and a rotation late. If those counted, the carousel would leave a slower station behind.
+fn run_station(port: net.Port, station: Int) {
+  var client = join(port, "STATION {station}")
+  for number in 1..=shirt_count {
+    rotation = number + station
+    var line = ""
+    while not line.contains(" work ") { line = client.read_line() }
+    if line != "ROTATION {rotation} work {shirt(number)}" { panic("station {station} got {line}") }
+
+    client.send("CLEAR {rotation - 1}\n")
+    client.expect_line("ERR stale")
+    client.send("CLEAR {rotation}\nCLEAR {rotation}\n")
+  }
+
+  while not client.read_line().contains(" skip ") {}
+}
+
 // Has to get every shirt back, in order.
 fn run_operator(port: net.Port) {
-  socket = net.connect("127.0.0.1", port)
-  var client = join(socket, "OPERATOR")
+  var client = join(port, "OPERATOR")
   for rotation in 1..=last_rotation {
     line = read_notice(edit client, rotation)
     finished = if rotation > 6 { shirt(rotation - 6) } else { "-" }
@@ -66,6 +50,14 @@ fn run_operator(port: net.Port) {
     if rotation <= shirt_count { client.send("LOAD {shirt(rotation)}\n") }
     client.send("TURN {rotation}\n")
   }
+}
+
+fn plain_shift(port: net.Port) {
+  _ = tasks.map_index(6, place => if place == 0 {
+    run_operator(port)
+  } else {
+    run_station(port, place)
+  })
 }
 
 // ## A shift with routes
@@ -78,10 +70,9 @@ data Event { rotation: Int, label: Text, action: Text }
 
 // Station 4 misprints each shirt whose number ends in 7.
 fn run_routed_station(port: net.Port, station: Int) -> List<Event> {
-  socket = net.connect("127.0.0.1", port)
-  var client = join(socket, "STATION {station}"), events = List<Event>()
+  var client = join(port, "STATION {station}"), events = List<Event>()
   loop {
-    line = read_line(edit client)
+    line = client.read_line()
     if line == "OK" { continue }
     ["ROTATION", number, duty, label] =
       line.words().list() else panic("station {station} got {line}")
@@ -101,8 +92,7 @@ fn run_routed_station(port: net.Port, station: Int) -> List<Event> {
 
 // Keeps the carousel full, and goes only by what it's shown at the dock.
 fn run_routed_operator(port: net.Port) -> List<Event> {
-  socket = net.connect("127.0.0.1", port)
-  var client = join(socket, "OPERATOR"), events = List<Event>()
+  var client = join(port, "OPERATOR"), events = List<Event>()
   for rotation in 1..=routed_turns {
     line = read_notice(edit client, rotation)
     label = (line.cut_text(" dock=").1 else panic("no dock in {line}")).cut(' ').0
@@ -142,86 +132,72 @@ fn check_histories(events: [Event]) {
   }
 }
 
+fn routed_shift(port: net.Port) {
+  events = tasks.map_index(6, place => if place == 0 {
+    run_routed_operator(port)
+  } else {
+    run_routed_station(port, place)
+  })
+
+  check_histories(events.flat_map(seen => seen))
+}
+
 // ## A shift in which stations keep quitting
 
-fn expect_close(edit client: listener.Connection) {
-  line = read_line(edit client) catch :closed { return }
+fn expect_close(edit client: Client) {
+  line = client.read_line() catch :closed { return }
   panic("expected the connection to close, but got {line}")
 }
 
 // Joins again as soon as it has read each BYE, before it has even closed that connection. If one of
 // the reports after its QUIT were run, it would get another reply.
 fn keep_quitting(port: net.Port, station: Int) {
-  var socket = net.connect("127.0.0.1", port)
-  var client = join(socket, "STATION {station}")
-  expect_line(edit client, "ROTATION 1 skip -")
+  var client = join(port, "STATION {station}")
+  client.expect_line("ROTATION 1 skip -")
   for _ in 0..200 {
     client.send("QUIT\n{"SPOIL 1\n".repeat(2000)}")
-    expect_line(edit client, "OK")
-    expect_line(edit client, "BYE quit")
+    client.expect_line("OK")
+    client.expect_line("BYE quit")
 
-    next_socket = net.connect("127.0.0.1", port)
-    next_client = join(next_socket, "STATION {station}")
+    next_client = join(port, "STATION {station}")
     expect_close(edit client)
 
     client = next_client
-    socket = next_socket
-    expect_line(edit client, "ROTATION 1 off -")
+    client.expect_line("ROTATION 1 off -")
   }
 }
 
 // Makes the operator's notice as long as it can be with all five stations listed.
 fn check_all_have_quit(port: net.Port) {
-  socket = net.connect("127.0.0.1", port)
-  var client = join(socket, "OPERATOR")
-  expect_line(edit client, "ROTATION 1 dock=- turn=held waiting=- quit=1,2,3,4,5")
+  var client = join(port, "OPERATOR")
+  client.expect_line("ROTATION 1 dock=- turn=held waiting=- quit=1,2,3,4,5")
   client.send("LOAD {shirt(1)} {longest_route}\n")
-  expect_line(edit client, "OK")
-  expect_line(
-    edit client,
-    "ROTATION 1 dock={shirt(1)} turn=held waiting=- quit=1,2,3,4,5 todo={longest_route}",
+  client.expect_line("OK")
+  client.expect_line(
+    "ROTATION 1 dock={shirt(1)} turn=held waiting=- quit=1,2,3,4,5 todo={longest_route}"
   )
 }
 
-// Runs `shift` on a server of its own.
-fn with_server<E>(port: net.Port, shift: fn() fails E) {
-  program = Env.get("PROGRAM") else panic("PROGRAM isn't set")
-  command = exec.any_program(program, ["--port", "{port}"])
-  :started(server) = exec.start(command, exec.Start { output: :pipe, error: :inherit })
-    else panic("the server didn't start")
-  if Exec.stream(server, :output)?.next() is none { panic("the server didn't start") }
+fn quitting_shift(port: net.Port) {
+  _ = tasks.map([1, 2, 3, 4, 5], station => keep_quitting(port, station))
+  check_all_have_quit(port)
+}
 
-  // These operators stop reading once they've joined.
-  var onlookers = List<net.Conn>()
-  for _ in 0..99 { onlookers.push(net.connect("127.0.0.1", port)) }
-  for socket in onlookers { _ = join(socket, "OPERATOR") }
+// ## Running the shifts
 
-  shift()
-  if exec.stop(server, :term, 10s) is not :exited(0) { panic("the server didn't stop cleanly") }
+// Each shift has a server of its own, on which 99 operators join and then stop reading.
+fn run_shift<E>(shift: fn(net.Port) fails E) {
+  port = harness.free_port()
+  server = harness.start(Setup { port })
+  var onlookers = List<Client>()
+  for _ in 0..99 { onlookers.push(join(port, "OPERATOR")) }
+
+  shift(port)
+  harness.stop(server)
 }
 
 fn main() {
-  port = settings.port("PORT") else panic("PORT isn't set")
-  with_server(port, () => {
-    _ = tasks.map_index(6, place => if place == 0 {
-      run_operator(port)
-    } else {
-      run_station(port, place)
-    })
-  })
-
-  with_server(port, () => {
-    events = tasks.map_index(6, place => if place == 0 {
-      run_routed_operator(port)
-    } else {
-      run_routed_station(port, place)
-    })
-
-    check_histories(events.flat_map(seen => seen))
-  })
-
-  with_server(port, () => {
-    _ = tasks.map([1, 2, 3, 4, 5], station => keep_quitting(port, station))
-    check_all_have_quit(port)
-  })
+  run_shift(plain_shift)
+  run_shift(routed_shift)
+  run_shift(quitting_shift)
 }
