@@ -14,6 +14,7 @@ pub fn free_port() -> net.Port { settings.port("PORT") else panic("PORT isn't se
 pub data Setup {
   port: net.Port,
   data: Text? = none,  // the folder for --data
+  working_folder: Path? = none,
 }
 
 fn Setup.command(self) -> exec.Command {
@@ -25,7 +26,7 @@ fn Setup.command(self) -> exec.Command {
 
 // Returns once the server is listening. It's killed if the Child is dropped.
 pub fn start(setup: Setup) -> exec.Child {
-  options = exec.Start { output: :pipe, error: :inherit }
+  options = exec.Start { output: :pipe, error: :inherit, folder: setup.working_folder }
   :started(server) = exec.start(setup.command(), options) else panic("the server didn't start")
   if Exec.stream(server, :output)?.next() is none { panic("the server didn't listen") }
   server
@@ -33,6 +34,22 @@ pub fn start(setup: Setup) -> exec.Child {
 
 pub fn stop(server: exec.Child) {
   if exec.stop(server, :term, 10s) is not :exited(0) { panic("the server didn't stop cleanly") }
+}
+
+pub fn kill(server: exec.Child) { _ = exec.stop(server, :kill, 10s) }
+
+// Waits for a server that has to stop by itself, with 1.
+pub fn expect_failure(server: exec.Child) {
+  if exec.wait_for_end(server) is not :exited(1) { panic("the server didn't stop with 1") }
+}
+
+// Runs a server that has to give this reason and exit with 1, without listening.
+pub fn expect_refusal(setup: Setup, reason: Str) {
+  ended = exec.run(setup.command(), exec.Start { folder: setup.working_folder }, patience)
+  said = ended.error.utf8_lossy()
+  if ended.code() != 1 or not said.contains(reason) or not ended.unchecked_output.is_empty() {
+    panic("expected a refusal for {reason}, but the server ended with {ended.code()}: {said}")
+  }
 }
 
 // ## Its clients
@@ -62,4 +79,19 @@ pub fn Client.read_line(edit self) -> Text { @connection.read_line(256).utf8_los
 pub fn Client.expect_line(edit self, expected: Str) {
   line = @read_line()
   if line != expected { panic("expected {expected}, but got {line}") }
+}
+
+// The next line has to be a notice.
+pub fn Client.read_rotation(edit self) -> Int {
+  notice = @read_line()
+  notice.strip_prefix("ROTATION ")?.cut(' ').0.to_int() else panic("{notice} isn't a notice")
+}
+
+// Has an operator who has read all of its notices turn an empty carousel, a step at a time.
+pub fn Client.turn(edit self, from: Int, to: Int) {
+  for rotation in from..to {
+    @send("TURN {rotation}\n")
+    @expect_line("OK")
+    if @read_rotation() != rotation + 1 { panic("TURN {rotation} wasn't one step") }
+  }
 }
