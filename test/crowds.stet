@@ -1,61 +1,21 @@
-// Crowds the built server with connections, under low limits on open files. The program's path is
-// in PROGRAM, and a free port in PORT.
-import exec
+// Crowds the built server with connections, under low limits on open files.
 import io
 import net
-import settings
 import tasks
-import server/listener
+import ./harness { Client, Setup, join }
 
 // README.md gives this limit.
 const files_needed = 256
 
-// Runs `scenario` on a server with a new folder, unless its limit is too low. Then it has to
-// refuse. The files that it inherits count toward its limit, though the listener doesn't know that.
-fn with_server<E>(port: net.Port, files: Int, inherited: Int = 0, scenario: fn() fails E) {
-  program = Env.get("PROGRAM") else panic("PROGRAM isn't set")
-  leaks = List.filled_by(inherited, i => "{i + 20}</dev/null").join(" ")
-  line = "ulimit -n {files} && exec \"$0\" --port {port} --data data {leaks}"
-  command = exec.any_program("bash", ["-c", line, "{program}"])
-  :started(server) = exec.start(command, exec.Start { output: :pipe, error: :pipe })
-    else panic("the server didn't start")
-  if Exec.stream(server, :output)?.next() is none {
-    said = (Exec.stream(server, :error)?.next() else []).utf8_lossy()
-    if files >= files_needed or not said.contains("{files_needed} open files") {
-      panic("with {files} files, the server didn't listen, and said {said}")
-    }
-
-    if exec.wait_for_end(server) is not :exited(1) { panic("the server didn't exit with 1") }
-    return
+// Runs `story` on a server with a new folder, under this limit on open files.
+fn under_limit<E>(port: net.Port, file_limit: Int, inherited_files: Size = 0, story: fn() fails E) {
+  server = harness.start(Setup { port, data: "data", file_limit, inherited_files })
+  story() catch _ {
+    panic("with {file_limit} files, a client lost its connection")
   }
 
-  if files < files_needed { panic("the server listened with only {files} files") }
-  scenario() catch _ { panic("with {files} files, a client lost its connection") }
-  _ = exec.stop(server, :kill, 10s)
+  harness.kill(server)
   io.remove_tree("data")
-}
-
-// Returns the reply, without any notices.
-fn ask(socket: net.Conn, line: Str) -> Text {
-  var client = listener.wrap_outgoing(socket.id(), 30s)
-  client.send("{line}\n")
-  reply = client.read_line(256).utf8_lossy()
-  if reply == "OK" { _ = client.read_line(256) }
-  reply
-}
-
-fn join(port: net.Port, role: Str) -> net.Conn {
-  socket = net.connect("127.0.0.1", port)
-  reply = ask(socket, role)
-  if reply != "OK" { panic("{role} got {reply}") }
-  socket
-}
-
-fn turn(operator: net.Conn, from: Int, to: Int) {
-  for rotation in from..=to {
-    reply = ask(operator, "TURN {rotation}")
-    if reply != "OK" { panic("TURN {rotation} got {reply}") }
-  }
 }
 
 // Opens this many connections at once, and sends this text on each.
@@ -70,47 +30,74 @@ fn crowd(port: net.Port, count: Int, text: Str) -> List<net.Conn> {
   sockets
 }
 
-fn turn_after_a_burst(port: net.Port) {
-  operator = join(port, "OPERATOR")
-  turn(operator, 1, 98)
-  _newcomers = crowd(port, 256, "OPERATOR\n")
-  _ = tasks.sleep(100ms)
-  turn(operator, 99, 250)
+// Joins as an operator, and turns to rotation 99. The next turn makes the server save its record,
+// for which it needs a free file.
+fn turn_until_a_save_is_due(port: net.Port) -> Client {
+  var operator = join(port, "OPERATOR")
+  _ = operator.read_rotation()
+  operator.turn(1, 99)
+  operator
 }
 
-fn turn_during_a_burst(port: net.Port, count: Int, text: Str, last: Int) {
-  operator = join(port, "OPERATOR")
-  turn(operator, 1, 98)
-  _ = tasks.all(() => crowd(port, count, text), () => turn(operator, 99, last))
-}
+// ## The stories
 
-fn join_stations_last(port: net.Port) {
-  var clients = List<net.Conn>()
-  loop {
-    socket = net.connect("127.0.0.1", port)
-    if ask(socket, "OPERATOR") != "OK" { break }
-    clients.push(socket)
+// Stet's runtime and the shell need some files too, so these limits start at 20.
+fn every_lower_limit_is_refused(port: net.Port) {
+  reason = "{files_needed} open files"
+  for file_limit in 20..files_needed {
+    harness.expect_refusal(Setup { port, data: "data", file_limit }, reason)
   }
 
-  if clients.size != 100 { panic("{clients.size} operators joined") }
+  harness.expect_refusal(Setup { port, file_limit: files_needed - 1 }, reason)  // without --data
+}
+
+fn stations_fit_after_all_the_operators(port: net.Port) {
+  var clients = List<Client>()
+  for _ in 0..100 { clients.push(join(port, "OPERATOR")) }
+
+  var extra = harness.connect(port)
+  extra.send("OPERATOR\n")
+  extra.expect_line("ERR taken")
+  _ = take extra
+
   for station in 1..=5 { clients.push(join(port, "STATION {station}")) }
+  for edit client in clients { _ = client.read_rotation() }
+}
+
+fn turns_go_on_after_a_burst(port: net.Port) {
+  var operator = turn_until_a_save_is_due(port)
+  _newcomers = crowd(port, 256, "OPERATOR\n")
+  _ = tasks.sleep(100ms)
+  operator.turn(99, 251)
+}
+
+fn turns_go_on_during_a_burst(port: net.Port, newcomers: Int, text: Str, to: Int) {
+  var operator = turn_until_a_save_is_due(port)
+  _ = tasks.all(() => operator.turn(99, to), () => crowd(port, newcomers, text))
 }
 
 fn main() {
-  port = settings.port("PORT") else panic("PORT isn't set")
-  for files in [32, 64, 128, 192, 256] {
-    with_server(port, files, () => turn_after_a_burst(port))
-    with_server(port, files, () => turn_during_a_burst(port, 256, "", last: 250))
+  port = harness.free_port()
+  every_lower_limit_is_refused(port)
+
+  // The listener works out its room from the limit, so a slip would show just above the lowest.
+  for limit in files_needed..=300 {
+    under_limit(port, limit, () => stations_fit_after_all_the_operators(port))
   }
 
-  for files in [64, 128, 160, 256] { with_server(port, files, () => join_stations_last(port)) }
+  // These bursts have as many newcomers as the server has files.
+  under_limit(port, files_needed, () => turns_go_on_after_a_burst(port))
+  under_limit(port, files_needed, () => turns_go_on_during_a_burst(port, 256, "", to: 251))
 
-  // Under any limit, a server that listens has room for the stations, and outlasts any crowd.
-  for files in 20..=300 by 7 { with_server(port, files, () => join_stations_last(port)) }
-
-  for (files, inherited) in [(200, 0), (255, 0), (256, 0), (257, 0), (1024, 0), (256, 30)] {
+  // These have far more, who stay silent, join or are refused. Inherited files count toward the
+  // limit without the listener knowing, so that's where a crowd can take the last free file.
+  usual_limit = 1024
+  limits = [(files_needed, 0), (files_needed + 1, 0), (usual_limit, 0), (files_needed, 30)]
+  for (limit, inherited) in limits {
     for text in ["", "OPERATOR\n", "STATION 1\n", "junk\n"] {
-      with_server(port, files, inherited, () => turn_during_a_burst(port, 900, text, last: 1000))
+      under_limit(port, limit, inherited, () => {
+        turns_go_on_during_a_burst(port, 900, text, to: 1001)
+      })
     }
   }
 }

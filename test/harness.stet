@@ -15,13 +15,19 @@ pub data Setup {
   port: net.Port,
   data: Text? = none,  // the folder for --data
   working_folder: Path? = none,
+  file_limit: Int? = none,    // its soft and hard limits on open files
+  inherited_files: Size = 0,  // how many files it finds open, under a file_limit
 }
 
 fn Setup.command(self) -> exec.Command {
   program = Env.get("PROGRAM") else panic("PROGRAM isn't set")
   var arguments: List<Text> = ["--port", "{@port}"]
   if @data is some(folder) { arguments += ["--data", folder] }
-  exec.any_program(program, arguments)
+  limit = @file_limit else return exec.any_program(program, arguments)
+
+  leaks = List.filled_by(@inherited_files, i => "{i + 20}</dev/null").join(" ")
+  line = "ulimit -n {limit} && exec \"$0\" \"$@\" {leaks}"
+  exec.any_program("bash", ["-c", line, "{program}"] + arguments)
 }
 
 // Returns once the server is listening. It's killed if the Child is dropped.
