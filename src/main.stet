@@ -12,21 +12,23 @@ import unix { Process }
 import server/listener
 import ./carousel { Carousel }
 import ./record
-import ./shop { Shared, Shop }
+import ./reserving { reserve_numbers }
+import ./sharing { Shared }
+import ./shop { Shop }
 import ./talk
 
 // The shop only changes when a connection joins, leaves or runs a line, or numbers are reserved.
-claim never uses shared_state.change except [talk.change]
-claim never uses talk.change except [talk.join, talk.leave, talk.run_line, talk.reserve_numbers]
-claim never uses talk.change except [talk.handle_connection, talk.reserve_numbers]
+claim never uses shared_state.change except [sharing.change]
+claim never uses sharing.change except [talk.join, talk.leave, talk.run_line, reserve_numbers]
+claim never uses sharing.change except [talk.handle_connection, reserve_numbers]
 claim never uses Shop.join except [talk.join]
 claim never uses Shop.leave except [talk.leave]
 claim never uses Shop.run except [talk.run_line]
-claim never uses Shop.set_next_run except [talk.reserve_numbers]
+claim never uses Shop.set_next_run except [reserve_numbers]
 
 // Once the folder is open, only the task that reserves numbers writes to it.
 claim never uses files except [record.open, record.Record.reserve]
-claim never uses record.Record.reserve except [talk.reserve_numbers]
+claim never uses record.Record.reserve except [reserve_numbers]
 
 // Only Shop.run works the carousel, so its claims cover every use. List a new method here too.
 claim never uses Carousel.load except [Shop.run]
@@ -57,7 +59,7 @@ fn run_server(limits: listener.Options) {
   options = cli.read<Options>("carousel")
   check_file_limit()
   kept = options.data.map(folder => record.open(folder.path()))
-  with Shared = shop.new(kept?.first) {
+  with Shared = sharing.new(kept?.first) {
     // Nobody signs in, so only this machine may connect.
     has_listened = listener.serve(
       "127.0.0.1",
@@ -66,7 +68,7 @@ fn run_server(limits: listener.Options) {
       port => Console.line("listening on 127.0.0.1:{port}"),
       connection => talk.handle_connection(edit connection),
       talk.send_goodbye,
-      background: () => if kept is some(opened) { talk.reserve_numbers(opened) },
+      background: () => if kept is some(opened) { reserve_numbers(opened) },
     )
     if not has_listened { tasks.quit(1) }
   }

@@ -1,13 +1,10 @@
 // The state that all connections share, and what each command does to it.
-import shared_state { SharedState }
 import ./carousel { Carousel, Rotation, Label, Shirt, Station, dock, platen_count }
 import ./protocol { Command, Role }
 import ./refusal { Refusal }
 
 // A client that has joined may stay for ever, so this leaves room for a station to reconnect.
 const max_operators = 100
-
-pub shared port Shared = SharedState<Shop>
 
 // Each connection that joins is given a new ticket, and holds its place by that.
 pub type Ticket = Int where it >= 1
@@ -56,7 +53,8 @@ spec fn Shop.connections(self, role: Role) -> Int {
   }
 }
 
-fn Shop.new(recorded: Rotation?) -> Shop {
+// `recorded` is where the record says to start, or none without --data.
+pub fn Shop.new(recorded: Rotation?) -> Shop {
   claim every role: Role { result.connections(role) == 0 }
 
   // Only the numbering goes on from an earlier run, and none of it is reserved yet.
@@ -70,9 +68,6 @@ fn Shop.new(recorded: Rotation?) -> Shop {
 
   Shop { carousel: Carousel.new(recorded else 1), next_run: recorded }
 }
-
-// `recorded` is where the record says to start, or none without --data.
-pub fn new(recorded: Rotation? = none) -> SharedState<Shop> { shared_state.new(Shop.new(recorded)) }
 
 // Whether this rotation is this run's to use, and so are `ahead` more after it.
 pub fn Shop.has_reserved(self, ahead: Size) -> Bool {

@@ -1,34 +1,22 @@
-// Handles one connection: it runs each line, and tells the client when its view changes. With
-// --data, one more task reserves the rotation numbers that those lines use.
-import io
+// Handles one connection: it runs each line, and tells the client when its view changes.
 import net
 import shared_state
 import tasks
 import server/listener
 import ./protocol { Role }
-import ./record { Record }
 import ./refusal { Refusal }
-import ./shop { Shared, Shop, Ticket }
+import ./reserving { wait_for_numbers }
+import ./sharing { Shared, change, shop_changed }
+import ./shop { Shop, Ticket }
 import ./views
 
 const max_line_size = 256
 const partial_line_timeout = 60s
-const shop_changed = tasks.Notify.new()
 
 pub const options: listener.Options = listener.Options {
   shutdown_timeout: 4s,
   files_per_connection: 0,
   limits: tasks.Limits { cpu: :per_slice(10s), memory: 1 << 20 },
-}
-
-// Changes the shop, and has every connection look at it again.
-fn change<R: Owned, E>(edit_shop: pure fn(edit Shop) -> R fails E) -> R fails E {
-  claim shared_state.change.calls.size == 1
-
-  shared_state.change(Shared, (shop, tx) => {
-    tx.wake_all(shop_changed)
-    edit_shop(edit shop)
-  })
 }
 
 fn notice(role: Role) -> Text { shared_state.read(Shared, shop => views.notice(shop, role)) }
@@ -176,50 +164,6 @@ fn run_line(role: Role, line: [u8]) -> Outcome {
       else => :reply("OK\n")
     }
   })
-}
-
-fn has_reserved(ahead: Size) -> Bool { shared_state.read(Shared, shop => shop.has_reserved(ahead)) }
-
-// Nothing may wait between this and the line's change, or another connection could use the numbers.
-fn wait_for_numbers(edit connection: listener.Connection, ahead: Size) {
-  if has_reserved(ahead) { return }
-  connection.flush()
-  if not shop_changed.wait_until(forever, () => has_reserved(ahead)) {
-    fail listener.EndReason.aborted
-  }
-}
-
-// Runs beside the connections, until the server shuts down.
-pub fn reserve_numbers(record: Record) {
-  // The shop only gets numbers that have been saved.
-  claim before Shop.set_next_run(_, next_run) { last Record.reserve returned next_run }
-
-  // This task may change the shop, but never speaks for a client.
-  claim never uses Shop.join
-  claim never uses Shop.leave
-  claim never uses Shop.run
-
-  while shop_changed.wait_until(forever, () => not has_reserved(ahead: 1)) {
-    rotation = shared_state.read(Shared, shop => shop.carousel.rotation)
-    next_run = record.reserve(rotation) catch e {
-      if tasks.is_canceled() { return }
-
-      // Newcomers have taken the last files, and give them back as they're turned away.
-      if e is io.Error { reason: :too_many, .. } {
-        _ = tasks.sleep(10ms)
-        continue
-      }
-
-      Log.line("stopping, since the record can't be saved: {e}")
-      tasks.quit(1)
-    }
-
-    change(shop => {
-      claim shop.carousel == old shop.carousel
-
-      shop.set_next_run(next_run)
-    })
-  }
 }
 
 // The listener calls this whenever a connection ends, unless handle_connection returned normally.

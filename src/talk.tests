@@ -1,6 +1,6 @@
 // A cleanup that a panic or a limit interrupts is run again (`stet doc 7.7`). A test can't time
 // such a stop, so these make the cleanup's call early, and the Member's own is the repeat.
-with Shared = shop.new()
+with Shared = sharing.new()
 
 fn run_cleanup(member: Member) { leave(member.role, member.ticket) }
 

@@ -1,0 +1,53 @@
+// With --data, a run only uses rotation numbers that it has reserved in the record. One task
+// reserves more as they run out, and each line waits until it has those that it needs.
+import io
+import shared_state
+import tasks
+import server/listener
+import ./record { Record }
+import ./sharing { Shared, change, shop_changed }
+import ./shop { Shop }
+
+fn has_reserved(ahead: Size) -> Bool { shared_state.read(Shared, shop => shop.has_reserved(ahead)) }
+
+// Nothing may wait between this and the line's change, or another connection could use the numbers.
+pub fn wait_for_numbers(edit connection: listener.Connection, ahead: Size) {
+  if has_reserved(ahead) { return }
+  connection.flush()
+  if not shop_changed.wait_until(forever, () => has_reserved(ahead)) {
+    fail listener.EndReason.aborted
+  }
+}
+
+// Runs beside the connections, until the server shuts down.
+pub fn reserve_numbers(record: Record) {
+  // The shop only gets numbers that have been saved.
+  claim before Shop.set_next_run(_, next_run) { last Record.reserve returned next_run }
+
+  // This task may change the shop, but never speaks for a client.
+  claim never uses Shop.join
+  claim never uses Shop.leave
+  claim never uses Shop.run
+
+  while shop_changed.wait_until(forever, () => not has_reserved(ahead: 1)) {
+    rotation = shared_state.read(Shared, shop => shop.carousel.rotation)
+    next_run = record.reserve(rotation) catch e {
+      if tasks.is_canceled() { return }
+
+      // Newcomers have taken the last files, and give them back as they're turned away.
+      if e is io.Error { reason: :too_many, .. } {
+        _ = tasks.sleep(10ms)
+        continue
+      }
+
+      Log.line("stopping, since the record can't be saved: {e}")
+      tasks.quit(1)
+    }
+
+    change(shop => {
+      claim shop.carousel == old shop.carousel
+
+      shop.set_next_run(next_run)
+    })
+  }
+}
