@@ -24,7 +24,7 @@ claim never uses sharing.change except [talk.handle_connection, reserve_numbers]
 claim never uses Shop.join except [talk.join]
 claim never uses Shop.leave except [talk.leave]
 claim never uses Shop.run except [talk.run_line]
-claim never uses Shop.set_next_run except [reserve_numbers]
+claim never uses Shop.set_first_unreserved except [reserve_numbers]
 
 // Once the folder is open, only the task that reserves numbers writes to it.
 claim never uses files except [record.open, record.Record.reserve]
@@ -59,7 +59,7 @@ fn run_server(limits: listener.Options) {
   options = cli.read<Options>("carousel")
   check_file_limit()
   kept = options.data.map(folder => record.open(folder.path()))
-  with Shared = sharing.new(kept?.first) {
+  with Shared = sharing.new(kept?.first_unreserved) {
     // Nobody signs in, so only this machine may connect.
     has_listened = listener.serve(
       "127.0.0.1",

@@ -1,5 +1,6 @@
-// The folder that --data names, which one server has at a time. Its record says where the next run
-// starts, and this run only uses the rotations below that. So a run may end at any moment.
+// The folder that --data names, which one server has at a time. Its record has one number, the
+// first unreserved rotation. This run stays below that, and the next starts there, so a run may end
+// at any moment.
 import crc
 import io
 import ./carousel { Rotation }
@@ -15,10 +16,10 @@ const max_record_size = 64
 pub type Record {
   folder: io.Folder,  // It's held open, so a save can't land in another that has taken its name.
   lock: io.Lock,
-  path: Path,                    // what --data calls the folder
-  real_path: Text,               // where that led at the start
-  name: Text,                    // the record's name in the folder
-  pub readonly first: Rotation,  // where this run starts
+  path: Path,                               // what --data calls the folder
+  real_path: Text,                          // where that led at the start
+  name: Text,                               // the record's name in the folder
+  pub readonly first_unreserved: Rotation,  // as it was when the folder was opened
 }
 
 pub type Unusable = in_use(folder: Text) | damaged(path: Text) | replaced(folder: Text)
@@ -34,19 +35,23 @@ pub Unusable is Shown {
 }
 
 // Without the checksum, a damaged record could read as a lower number.
-fn encode(next_run: Rotation) -> Text { "{next_run} {crc.crc32(0, "{next_run}").hex(8)}\n" }
+fn encode(first_unreserved: Rotation) -> Text {
+  "{first_unreserved} {crc.crc32(0, "{first_unreserved}").hex(8)}\n"
+}
 
 fn decode(contents: [u8]) -> Rotation? {
-  next_run = try Rotation.of(try contents.cut(' ').0.parse_digits(10))
-  if contents == encode(next_run) { next_run } else { none }
+  first_unreserved = try Rotation.of(try contents.cut(' ').0.parse_digits(10))
+  if contents == encode(first_unreserved) { first_unreserved } else { none }
 }
 
 pub fn open(path: Path) -> Record {
   // It starts where the record says, which it reads once no other server can change it.
   claim before io.Folder.exists(_, _) { io.Folder.lock returned _ }
   claim if succeeds {
-    (io.Folder.exists returned false and result.first == 1)
-      or any io.Folder.read(_, _, _) returned contents { contents == encode(result.first) }
+    (io.Folder.exists returned false and result.first_unreserved == 1)
+      or any io.Folder.read(_, _, _) returned contents {
+        contents == encode(result.first_unreserved)
+      }
   }
 
   folder = io.Folder.open_or_create(path)
@@ -57,17 +62,17 @@ pub fn open(path: Path) -> Record {
   // The record may be a link to another file in the folder. One that leads nowhere exists, so it's
   // an error and not a new folder.
   real_path = io.real_path(path)
-  var name: Text = record_name, first: Rotation = 1
+  var name: Text = record_name, first_unreserved: Rotation = 1
   if folder.exists(name) {
     name = io.real_path("{path}/{record_name}").trim_prefix("{real_path}/")
-    first =
+    first_unreserved =
       decode(folder.read(name, max_record_size)) else fail Unusable.damaged(folder.name_of(name))
   }
 
   // This shows that the record can be written. It reserves nothing, so a server that then fails to
   // listen uses up no numbers, however often it's tried.
-  folder.save(name, encode(first))
-  Record { folder, lock, path, real_path, name, first }
+  folder.save(name, encode(first_unreserved))
+  Record { folder, lock, path, real_path, name, first_unreserved }
 }
 
 // Fails unless the next run would open this very folder. A relative path moves with the working
@@ -78,7 +83,7 @@ fn Record.check_is_in_place(self) {
   if not is_same or io.real_path(@path) != @real_path { fail Unusable.replaced(@path.display()) }
 }
 
-// Reserves this rotation and some after it, and returns the first that's left for the next run.
+// Reserves this rotation and some after it, and returns the first that's still unreserved.
 // Only one task may call this, since of two saves at once the lower could land last.
 pub fn Record.reserve(self, rotation: Rotation) -> Rotation {
   claim if succeeds {
@@ -95,11 +100,11 @@ pub fn Record.reserve(self, rotation: Rotation) -> Rotation {
     after io.Folder.save(_, _, _) returned _ { Record.check_is_in_place returned _ }
   }
 
-  next_run = rotation.checked_add(block_size) else panic("no shop makes 2^63 turns")
+  first_unreserved = rotation.checked_add(block_size) else panic("no shop makes 2^63 turns")
 
   // If the folder was deleted, this gives a better reason than the save would.
   @check_is_in_place()
-  @folder.save(@name, encode(next_run))
+  @folder.save(@name, encode(first_unreserved))
   @check_is_in_place()
-  next_run
+  first_unreserved
 }

@@ -199,11 +199,11 @@ fn start_rival(connection: Str) -> scenarios.HostProcess {
 
 // Turns to the end of what the server has reserved, where it has to stop. That resets the
 // connection, which loses unread notices, so the last two turns are asked for by themselves.
-fn expect_to_stop_below(next_run: Int, from: Int) {
+fn expect_to_stop_below(first_unreserved: Int, from: Int) {
   since = checkpoint()
-  last = next_run - 2
+  last = first_unreserved - 2
   expect turn("op", from, last - from) == last
-  expect turn("op", last, 2) < next_run
+  expect turn("op", last, 2) < first_unreserved
   expect since.exit_codes() == [1] and since.was_logged("moved or replaced")
 }
 
@@ -257,16 +257,16 @@ test "whenever its folder is taken away, a server writes nothing there and keeps
   with_data(() => {
     reached = turn("op", join_fresh_run("op"), turns)
     copied = read_record()
-    next_run = decode(copied) else panic("the record is damaged")
+    first_unreserved = decode(copied) else panic("the record is damaged")
     move(if moved is :folder { "shop/data" } else { "shop" }, "aside")
     if successor is not :nothing { scenarios.write_file(record_path, copied) }
     if successor is :rival {
       _ = start_rival("rival")
-      expect turn("rival", join_fresh_run("rival"), 150) == next_run + 150
+      expect turn("rival", join_fresh_run("rival"), 150) == first_unreserved + 150
     }
 
     saved = scenarios.read_file(record_path)
-    expect_to_stop_below(next_run, from: reached)
+    expect_to_stop_below(first_unreserved, from: reached)
     expect scenarios.read_file(record_path) == saved
   })
 }
@@ -341,11 +341,11 @@ test "the record may be a link to another file in the folder" {
 expect decode("101 5470607c\n") == 101
 
 test "a record reads back, but not if it's cut short, added to or has a wrong byte" (
-  next_run: Rotation,
+  first_unreserved: Rotation,
   wrong: u8,
 ) {
-  whole = encode(next_run).into_bytes()
-  expect decode(whole) == next_run
+  whole = encode(first_unreserved).into_bytes()
+  expect decode(whole) == first_unreserved
   expect decode(whole + [wrong]) is none
   for at, byte in whole {
     expect decode(whole[..at]) is none

@@ -6,15 +6,17 @@ import tasks
 import server/listener
 import ./record { Record }
 import ./sharing { Shared, change, shop_changed }
-import ./shop { Shop }
+import ./shop { Purpose, Shop }
 
-fn has_reserved(ahead: Size) -> Bool { shared_state.read(Shared, shop => shop.has_reserved(ahead)) }
+fn has_numbers_for(purpose: Purpose) -> Bool {
+  shared_state.read(Shared, shop => shop.has_numbers_for(purpose))
+}
 
 // Nothing may wait between this and the line's change, or another connection could use the numbers.
-pub fn wait_for_numbers(edit connection: listener.Connection, ahead: Size) {
-  if has_reserved(ahead) { return }
+pub fn wait_for_numbers(edit connection: listener.Connection, purpose: Purpose) {
+  if has_numbers_for(purpose) { return }
   connection.flush()
-  if not shop_changed.wait_until(forever, () => has_reserved(ahead)) {
+  if not shop_changed.wait_until(forever, () => has_numbers_for(purpose)) {
     fail listener.EndReason.aborted
   }
 }
@@ -22,16 +24,18 @@ pub fn wait_for_numbers(edit connection: listener.Connection, ahead: Size) {
 // Runs beside the connections, until the server shuts down.
 pub fn reserve_numbers(record: Record) {
   // The shop only gets numbers that have been saved.
-  claim before Shop.set_next_run(_, next_run) { last Record.reserve returned next_run }
+  claim before Shop.set_first_unreserved(_, first_unreserved) {
+    last Record.reserve returned first_unreserved
+  }
 
   // This task may change the shop, but never speaks for a client.
   claim never uses Shop.join
   claim never uses Shop.leave
   claim never uses Shop.run
 
-  while shop_changed.wait_until(forever, () => not has_reserved(ahead: 1)) {
+  while shop_changed.wait_until(forever, () => not has_numbers_for(:command)) {
     rotation = shared_state.read(Shared, shop => shop.carousel.rotation)
-    next_run = record.reserve(rotation) catch e {
+    first_unreserved = record.reserve(rotation) catch e {
       if tasks.is_canceled() { return }
 
       // Newcomers have taken the last files, and give them back as they're turned away.
@@ -47,7 +51,7 @@ pub fn reserve_numbers(record: Record) {
     change(shop => {
       claim shop.carousel == old shop.carousel
 
-      shop.set_next_run(next_run)
+      shop.set_first_unreserved(first_unreserved)
     })
   }
 }

@@ -8,7 +8,9 @@ pub shared port Shared = SharedState<Shop>
 
 pub const shop_changed = tasks.Notify.new()
 
-pub fn new(recorded: Rotation? = none) -> SharedState<Shop> { shared_state.new(Shop.new(recorded)) }
+pub fn new(first_unreserved: Rotation? = none) -> SharedState<Shop> {
+  shared_state.new(Shop.new(first_unreserved))
+}
 
 // Changes the shop, and has every task that waits on it look at it again.
 pub fn change<R: Owned, E>(edit_shop: pure fn(edit Shop) -> R fails E) -> R fails E {

@@ -14,8 +14,8 @@ pub type Shop {
   station_tickets: [Ticket?; platen_count] = [none; platen_count],  // by station
   operator_tickets: Set<Ticket> = Set(),
   next_ticket: Ticket = 1,
-  // With --data, the rotation where the next run would start. This run has to stay below it.
-  next_run: Rotation? = none,
+  // With --data, the number in the record. The next run would start there, so this one stays below.
+  first_unreserved: Rotation? = none,
 }
   // A turn that was asked for is never left waiting for nobody.
   claim not @carousel.is_ready()
@@ -31,10 +31,10 @@ pub type Shop {
   }
   claim every method { @next_ticket >= old @next_ticket }
   // No client can give this run more numbers.
-  claim every method except [set_next_run] { @next_run == old @next_run }
+  claim every method except [set_first_unreserved] { @first_unreserved == old @first_unreserved }
 
-spec fn Shop.is_below_next_run(self) -> Bool {
-  if @next_run is some(next_run) { @carousel.rotation < next_run } else { true }
+spec fn Shop.is_rotation_reserved(self) -> Bool {
+  if @first_unreserved is some(unreserved) { @carousel.rotation < unreserved } else { true }
 }
 
 // Whether the connection with this ticket has a place in this role.
@@ -53,31 +53,40 @@ spec fn Shop.connections(self, role: Role) -> Int {
   }
 }
 
-// `recorded` is where the record says to start, or none without --data.
-pub fn Shop.new(recorded: Rotation?) -> Shop {
+// A run starts at the number in its record. Without --data there is none, and it starts at 1.
+pub fn Shop.new(first_unreserved: Rotation?) -> Shop {
   claim every role: Role { result.connections(role) == 0 }
 
   // Only the numbering goes on from an earlier run, and none of it is reserved yet.
   spec start = result.carousel
-  claim start.rotation == (recorded else 1) and result.next_run == recorded
+  claim start.rotation == (first_unreserved else 1) and result.first_unreserved == first_unreserved
   claim not start.is_turn_requested and every place in 0..platen_count {
     start.platens[place] is none and start.is_on[place] and start.reported[place] is none
   }
 
   claim every station: Station { not start.has_quit[station] }
 
-  Shop { carousel: Carousel.new(recorded else 1), next_run: recorded }
+  Shop { carousel: Carousel.new(first_unreserved else 1), first_unreserved }
 }
 
-// Whether this rotation is this run's to use, and so are `ahead` more after it.
-pub fn Shop.has_reserved(self, ahead: Size) -> Bool {
-  if @next_run is some(next_run) { @carousel.rotation < next_run - ahead } else { true }
+// A client that joins is told this rotation, and any command might turn the carousel to the next.
+pub type Purpose = joining | command
+
+// Whether this run has reserved every rotation that a client could be told as a result.
+pub fn Shop.has_numbers_for(self, purpose: Purpose) -> Bool {
+  first_unreserved = @first_unreserved else return true
+  match purpose {
+    :joining => @carousel.rotation < first_unreserved
+    :command => @carousel.rotation < first_unreserved - 1
+  }
 }
 
-pub fn Shop.set_next_run(edit self, next_run: Rotation) { @next_run = next_run }
+pub fn Shop.set_first_unreserved(edit self, first_unreserved: Rotation) {
+  @first_unreserved = first_unreserved
+}
 
-fn Shop.assert_reserved(self, ahead: Size) {
-  if not @has_reserved(ahead) { panic("each line waits until its numbers are reserved") }
+fn Shop.assert_numbers_for(self, purpose: Purpose) {
+  if not @has_numbers_for(purpose) { panic("each line waits until its numbers are reserved") }
 }
 
 pub fn Shop.is_connected(self, station: Station) -> Bool {
@@ -105,9 +114,9 @@ pub fn Shop.join(edit self, role: Role) -> Ticket {
   }
 
   // Nobody is let in, to be told the rotation, while another run could use that number.
-  claim @is_below_next_run()
+  claim @is_rotation_reserved()
 
-  @assert_reserved(ahead: 0)
+  @assert_numbers_for(:joining)
   ticket = @next_ticket
   match role {
     :operator if @operator_tickets.size < max_operators => @operator_tickets.add(ticket)
@@ -321,9 +330,9 @@ pub fn Shop.run(edit self, role: Role, command: Command) {
   claim if fails { self == old self }
 
   // **Restarts.** No command is run in a rotation that the next run could use, or turns to one.
-  claim @is_below_next_run()
+  claim @is_rotation_reserved()
 
-  @assert_reserved(ahead: 1)
+  @assert_numbers_for(:command)
   match (role, command) {
     (_, :status) => {}
     (:operator, :load(label, route)) => @carousel.load(label, route)

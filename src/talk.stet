@@ -96,9 +96,9 @@ pub fn handle_connection(edit connection: listener.Connection) {
   connection.mark_idle()  // A shutdown doesn't wait for a connection that is between requests.
   first_line = connection.read_line(max_line_size)
 
-  // Joining can't turn the carousel. If it waited for every save, newcomers could keep the very
-  // files that the save needs.
-  wait_for_numbers(edit connection, ahead: 0)
+  // If joining waited for every save, as commands do, newcomers could keep the very files that the
+  // save needs.
+  wait_for_numbers(edit connection, :joining)
 
   // A bad first line closes the connection, since the client may be speaking some other protocol.
   member = join(first_line) catch reason { return connection.send(error_line(reason)) }
@@ -130,7 +130,7 @@ fn serve(edit connection: listener.Connection, role: Role) {
     connection.mark_idle()
     line =
       connection.read_line_or(max_line_size, shop_changed, () => notice(role) != told) else continue
-    wait_for_numbers(edit connection, ahead: 1)  // Any command might turn the carousel.
+    wait_for_numbers(edit connection, :command)
     match run_line(role, line) catch reason { Outcome.reply(error_line(reason)) } {
       :reply(text) => connection.send(text)
       :has_quit => return
