@@ -44,6 +44,21 @@ fn decode(contents: [u8]) -> Rotation? {
   if contents == encode(first_unreserved) { first_unreserved } else { none }
 }
 
+fn lock_folder(folder: io.Folder, path: Path) -> io.Lock {
+  folder.lock(0s) catch io.Error { reason: :busy, .. } { fail Unusable.in_use(path.display()) }
+}
+
+// The record may be a link to another file in the folder, and an open Folder follows no links. So
+// this gives the file's own name, which is its real path less the folder's. A file that's outside
+// the folder keeps its whole path, which the Folder then refuses.
+fn follow_record_link(path: Path, real_path: Str) -> Text {
+  io.real_path("{path}/{record_name}").trim_prefix("{real_path}/")
+}
+
+fn load(folder: io.Folder, name: Str) -> Rotation {
+  decode(folder.read(name, max_record_size)) else fail Unusable.damaged(folder.name_of(name))
+}
+
 pub fn open(path: Path) -> Record {
   // It starts where the record says, which it reads once no other server can change it.
   claim before io.Folder.exists(_, _) { io.Folder.lock returned _ }
@@ -55,19 +70,13 @@ pub fn open(path: Path) -> Record {
   }
 
   folder = io.Folder.open_or_create(path)
-  lock = folder.lock(0s) catch io.Error { reason: :busy, .. } {
-    fail Unusable.in_use(path.display())
-  }
-
-  // The record may be a link to another file in the folder. One that leads nowhere exists, so it's
-  // an error and not a new folder.
+  lock = lock_folder(folder, path)
   real_path = io.real_path(path)
-  var name: Text = record_name, first_unreserved: Rotation = 1
-  if folder.exists(name) {
-    name = io.real_path("{path}/{record_name}").trim_prefix("{real_path}/")
-    first_unreserved =
-      decode(folder.read(name, max_record_size)) else fail Unusable.damaged(folder.name_of(name))
-  }
+
+  // A link that leads nowhere exists, so it's an error and not a new folder.
+  is_new = not folder.exists(record_name)
+  name: Text = if is_new { record_name } else { follow_record_link(path, real_path) }
+  first_unreserved: Rotation = if is_new { 1 } else { load(folder, name) }
 
   // This shows that the record can be written. It reserves nothing, so a server that then fails to
   // listen uses up no numbers, however often it's tried.

@@ -337,6 +337,19 @@ test "the record may be a link to another file in the folder" {
   })
 }
 
+test "a record that's a link out of the folder, or to nothing, is refused" {
+  scenarios.run(
+    main.main,
+    autostart: false,
+    files: [("data/other", ""), ("kept", encode(500))],
+    () => {
+      make_link("data/next-rotation", to: if each(true, false) { "../kept" } else { "missing" })
+      expect_refusal("data", "data/")
+      expect scenarios.read_file("kept") == encode(500)
+    },
+  )
+}
+
 // Folders that are in use have to open in later versions.
 expect decode("101 5470607c\n") == 101
 
