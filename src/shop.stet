@@ -182,7 +182,10 @@ spec fn stock(carousel: Carousel, label: Label) -> Int {
   carousel.platens.count(platen => platen?.label == label)
 }
 
-pub fn Shop.run(edit self, role: Role, command: Command) {
+// What an accepted command means for the client that sent it.
+pub type Outcome = done | wants_status | has_quit
+
+pub fn Shop.run(edit self, role: Role, command: Command) -> Outcome {
   spec before = old @carousel
 
   // **The barrier.** A turn never takes a shirt from a station that's on, unless that station has
@@ -329,12 +332,15 @@ pub fn Shop.run(edit self, role: Role, command: Command) {
   claim if refusal_for(before, role, command) is some(reason) { fails reason } else { succeeds }
   claim if fails { self == old self }
 
+  // **Outcomes.** Only QUIT ends a connection.
+  claim if succeeds { (result is :has_quit) == (command is :quit) }
+
   // **Restarts.** No command is run in a rotation that the next run could use, or turns to one.
   claim @is_rotation_reserved()
 
   @assert_numbers_for(:command)
   match (role, command) {
-    (_, :status) => {}
+    (_, :status) => return :wants_status
     (:operator, :load(label, route)) => @carousel.load(label, route)
     (:operator, :unload(label)) => @carousel.unload(label)
     (:operator, :pull(label)) => @carousel.pull(label)
@@ -343,9 +349,13 @@ pub fn Shop.run(edit self, role: Role, command: Command) {
     (:operator, :switch(station, is_on)) => @carousel.switch(station, is_on)
     (:station(station), :clear(rotation)) => @carousel.report_clear(station, rotation)
     (:station(station), :spoil(rotation)) => @carousel.report_spoiled(station, rotation)
-    (:station(station), :quit) => @carousel.quit(station)
+    (:station(station), :quit) => {
+      @carousel.quit(station)
+      return :has_quit
+    }
     else => fail Refusal.not_allowed
   }
 
   @carousel.turn_if_ready()
+  :done
 }

@@ -103,7 +103,7 @@ fn Model.answer(self, when: When) -> Text {
 
 fn send(edit shop: Shop, role: Role, line: Str) -> Text {
   command = protocol.parse_command(line) else return "syntax"
-  shop.run(role, command) catch reason { return reason.name }
+  _ = shop.run(role, command) catch reason { return reason.name }
   "OK"
 }
 

@@ -7,7 +7,7 @@ import ./protocol { Role }
 import ./refusal { Refusal }
 import ./reserving { wait_for_numbers }
 import ./sharing { Shared, change, shop_changed }
-import ./shop { Shop, Ticket }
+import ./shop { Outcome, Shop, Ticket }
 import ./views
 
 const max_line_size = 256
@@ -17,6 +17,21 @@ pub const options: listener.Options = listener.Options {
   shutdown_timeout: 4s,
   files_per_connection: 0,
   limits: tasks.Limits { cpu: :per_slice(10s), memory: 1 << 20 },
+}
+
+const ok_line = "OK\n"
+
+fn error_line(reason: Refusal) -> Text { "ERR {reason.name}\n" }
+
+// The answer to one line. The connection ends with a farewell.
+type Reply = plain(Text) | farewell(Text)
+
+fn reply_for(outcome: Outcome, shop: Shop) -> Reply {
+  match outcome {
+    :done => :plain(ok_line)
+    :wants_status => :plain(views.status(shop) + ok_line)
+    :has_quit => :farewell("{ok_line}BYE quit\n")
+  }
 }
 
 fn notice(role: Role) -> Text { shared_state.read(Shared, shop => views.notice(shop, role)) }
@@ -71,7 +86,7 @@ pub fn handle_connection(edit connection: listener.Connection) {
   claim if wait_for_numbers never failed { run_line.calls.size == lines_read() }
 
   // Nothing that follows an accepted QUIT is run.
-  claim before run_line(_, _) { not (run_line returned :has_quit) }
+  claim before run_line(_, _) { not (run_line returned :farewell(_)) }
 
   // A connection acts, and is sent notices, only in the role that it joined.
   claim before Shop.run(_, role, _) {
@@ -90,7 +105,7 @@ pub fn handle_connection(edit connection: listener.Connection) {
 
   // A station that has quit is sent nothing more until its number is free.
   claim before listener.Connection.send(_, _) {
-    if run_line returned :has_quit { leave returned _ }
+    if run_line returned :farewell(_) { leave returned _ }
   }
 
   connection.mark_idle()  // A shutdown doesn't wait for a connection that is between requests.
@@ -102,23 +117,20 @@ pub fn handle_connection(edit connection: listener.Connection) {
 
   // A bad first line closes the connection, since the client may be speaking some other protocol.
   member = join(first_line) catch reason { return connection.send(error_line(reason)) }
-  connection.send("OK\n")
+  connection.send(ok_line)
 
   // A station may go for hours without work. TCP keepalive drops one that has died.
   connection.idle_timeout = forever
   connection.read_timeout = partial_line_timeout
-  serve(edit connection, member.role)
-
-  // The station has quit. It may join again as soon as it reads this, so its number is freed first.
-  _ = take member
-  connection.send("OK\nBYE quit\n")
+  serve(edit connection, member)
 }
 
+// Answers each line, and sends each new notice, until the client quits or its connection fails.
+//
 // A notice describes the present, so a client that reads slowly skips ahead and needs no queue. A
 // station can't miss its work that way, because the carousel waits for it.
-//
-// This only returns once the client's QUIT has been accepted, and leaves that line unanswered.
-fn serve(edit connection: listener.Connection, role: Role) {
+fn serve(edit connection: listener.Connection, take member: Member) {
+  role = member.role
   var told = ""
   loop {
     invariant run_line.calls.size == lines_read()
@@ -131,25 +143,25 @@ fn serve(edit connection: listener.Connection, role: Role) {
     line =
       connection.read_line_or(max_line_size, shop_changed, () => notice(role) != told) else continue
     wait_for_numbers(edit connection, :command)
-    match run_line(role, line) catch reason { Outcome.reply(error_line(reason)) } {
-      :reply(text) => connection.send(text)
-      :has_quit => return
+    match run_line(role, line) catch reason { Reply.plain(error_line(reason)) } {
+      :plain(text) => connection.send(text)
+      :farewell(text) => {
+        // The station may join again as soon as it reads this, so its number is freed first.
+        _ = take member
+        return connection.send(text)
+      }
     }
   }
 }
 
-fn error_line(reason: Refusal) -> Text { "ERR {reason.name}\n" }
-
-type Outcome = reply(Text) | has_quit
-
-fn run_line(role: Role, line: [u8]) -> Outcome {
+fn run_line(role: Role, line: [u8]) -> Reply {
   claim before Shop.run(_, _, command) { protocol.parse_command(line) == command }
   claim if protocol.parse_command(line) is not none { Shop.run called } else { fails :syntax }
   claim if succeeds { Shop.run returned _ }
   claim succeeds == (change returned _)
   claim change.calls.size <= 1
   claim if succeeds {
-    (result is :has_quit) == (protocol.parse_command(line) is some(:quit))
+    (result is :farewell(_)) == (protocol.parse_command(line) is some(:quit))
   }
 
   command = protocol.parse_command(line) else fail Refusal.syntax
@@ -157,12 +169,8 @@ fn run_line(role: Role, line: [u8]) -> Outcome {
     // This counts for each draft, since a change may discard its draft and start again.
     claim Shop.run.calls.size == 1
 
-    shop.run(role, command)
-    match command {
-      :status => Outcome.reply("{views.status(shop)}OK\n")
-      :quit => :has_quit
-      else => :reply("OK\n")
-    }
+    outcome = shop.run(role, command)
+    reply_for(outcome, shop)
   })
 }
 

@@ -54,7 +54,7 @@ test "however cleanups repeat, the places taken are those of the open connection
       :clean_up_again(pick) => if not ended.is_empty() { run_cleanup(ended[pick % ended.size]) }
     }
 
-    :reply(status) = run_line(:operator, "STATUS") else panic("STATUS got no reply")
+    :plain(status) = run_line(:operator, "STATUS") else panic("STATUS got no reply")
     for station in 1..=2 {
       is_open = open.any(member => member.role == :station(station))
       expect status.contains("STATION {station} skip - connected\n") == is_open
