@@ -80,11 +80,15 @@ pub type Carousel {
   claim every station: Station {
     if @has_quit[station] { not @is_on[station] }
   }
+  // The next three say what a method leaves alone. They cover any that's added later, so that it
+  // can't get round the barrier unnoticed. First, only a report is recorded as one.
   claim every method except [report_clear, report_spoiled] { @reported == old @reported }
+  // Only a turn changes the rotation, or which shirt is in front of a station.
   claim every method except [turn_if_ready] {
     @rotation == old @rotation
       and every station: Station { @platens[station]?.label == (old @platens[station])?.label }
   }
+  // Only a turn or a report changes anything about that shirt, including its progress.
   claim every method except [turn_if_ready, report_clear, report_spoiled] {
     every station: Station { @platens[station] == old @platens[station] }
   }

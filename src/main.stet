@@ -20,7 +20,13 @@ import ./talk
 // The shop only changes when a connection joins, leaves or runs a line, or numbers are reserved.
 claim never uses shared_state.change except [sharing.change]
 claim never uses sharing.change except [talk.join, talk.leave, talk.run_line, reserve_numbers]
+
+// A function that's listed after `except` is let off whoever calls it. So the claim above says
+// which functions change the shop, and this one that the first three are only reached through
+// handle_connection, whose claims say when they may be called. Neither follows from the other.
 claim never uses sharing.change except [talk.handle_connection, reserve_numbers]
+
+// Each of the shop's changes has one caller.
 claim never uses Shop.join except [talk.join]
 claim never uses Shop.leave except [talk.leave]
 claim never uses Shop.run except [talk.run_line]

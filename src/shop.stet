@@ -200,21 +200,6 @@ pub fn Shop.run(edit self, role: Role, command: Command) -> Outcome {
     }
   }
 
-  // A wait for a station ends only with its own report, or with the operator's OFF while no turn is
-  // pending. So no run of commands can excuse a station first, and release that turn afterwards.
-  claim every station: Station {
-    if before.waits_for(station)
-        and (has_turned(before, @carousel) or not @carousel.waits_for(station)) {
-      is_report(role, command, station, before.rotation)
-        or (role is :operator
-          and command == :switch(station, false)
-          and not before.is_turn_requested)
-    }
-  }
-
-  // Only a request or a report sets a turn off, so switching a station never does.
-  claim if has_turned(before, @carousel) { command is :turn(_) | :clear(_) | :spoil(_) }
-
   // **Reports.** One is recorded exactly when that station sends it for the current rotation.
   claim every station: Station {
     @carousel.reported[station]
@@ -225,42 +210,29 @@ pub fn Shop.run(edit self, role: Role, command: Command) -> Outcome {
       }
   }
 
-  // A station is switched only by the operator's accepted command for it, or by its own QUIT.
+  // **Switching.** A station is switched only by the operator's accepted command for it, or by its
+  // own QUIT. It's listed from that QUIT until the operator switches it.
   claim every station: Station {
     if succeeds and role is :operator and command is :switch(named, is_on) and named == station {
-      @carousel.is_on[station] == is_on
+      @carousel.is_on[station] == is_on and not @carousel.has_quit[station]
     } else if succeeds and role == :station(station) and command is :quit {
-      not @carousel.is_on[station]
+      not @carousel.is_on[station] and @carousel.has_quit[station]
     } else {
       @carousel.is_on[station] == before.is_on[station]
+        and @carousel.has_quit[station] == before.has_quit[station]
     }
-  }
-
-  // **Quitting.** A station is listed from its own accepted QUIT until the operator switches it.
-  claim every station: Station {
-    if succeeds and role is :operator and command is :switch(named, _) and named == station {
-      not @carousel.has_quit[station]
-    } else if succeeds and role == :station(station) and command is :quit {
-      @carousel.has_quit[station]
-    } else {
-      @carousel.has_quit[station] == before.has_quit[station]
-    }
-  }
-
-  // A station that leaves doesn't move or change any shirt, or undo anyone's report or request.
-  claim if command is :quit {
-    @carousel.rotation == before.rotation
-      and @carousel.platens == before.platens
-      and @carousel.reported == before.reported
-      and @carousel.is_turn_requested == before.is_turn_requested
   }
 
   // **Requests.** Each turn uses up the operator's request for that rotation, which otherwise
-  // stands until it's withdrawn.
+  // stands until it's withdrawn. Only a request or a report sets a turn off, so the carousel never
+  // moves because a station was switched, or under the operator's hands at the dock.
   spec is_asking = role is :operator and command == :turn(before.rotation)
   spec is_withdrawing = role is :operator and command is :hold
   spec is_wanted = is_asking or (before.is_turn_requested and not is_withdrawing)
-  claim if has_turned(before, @carousel) { is_wanted }
+  claim if has_turned(before, @carousel) {
+    is_wanted and command is :turn(_) | :clear(_) | :spoil(_)
+  }
+
   claim @carousel.is_turn_requested == (is_wanted and not has_turned(before, @carousel))
 
   // **Shirts.** They move a step with each turn, and otherwise only come and go at the dock.
@@ -290,21 +262,8 @@ pub fn Shop.run(edit self, role: Role, command: Command) -> Outcome {
     }
   }
 
-  // A misprint is never forgotten, and a station that repeats itself can't skip a shirt's step.
-  claim every place in 0..platen_count {
-    if before.platens[place]?.todo is some(:spoiled) and command is not :pull(_) {
-      same_platen(before, @carousel, place)?.todo is some(:spoiled)
-    }
-  }
-
-  claim every station: Station {
-    if before.reported[station] == before.rotation and command is not :spoil(_) {
-      same_platen(before, @carousel, station) == before.platens[station]
-    }
-  }
-
   // **The dock.** An accepted LOAD fills the empty platen there, and an accepted UNLOAD or PULL
-  // takes off the shirt that it names. The carousel doesn't move under the operator's hands.
+  // takes off the shirt that it names.
   claim if succeeds and command is :load(label, route) {
     before.platens[dock] is none
       and @carousel.platens[dock] is some(shirt)
@@ -316,7 +275,30 @@ pub fn Shop.run(edit self, role: Role, command: Command) -> Outcome {
     before.platens[dock]?.label == label and @carousel.platens[dock] is none
   }
 
-  claim if command is :load(_, _) | :unload(_) | :pull(_) { not has_turned(before, @carousel) }
+  // **Refusals.** A command is refused only for its documented reason, and then changes nothing.
+  claim if refusal_for(before, role, command) is some(reason) { fails reason } else { succeeds }
+  claim if fails { self == old self }
+
+  // **Outcomes.** Only QUIT ends a connection.
+  claim if succeeds { (result is :has_quit) == (command is :quit) }
+
+  // **Restarts.** No command is run in a rotation that the next run could use, or turns to one.
+  claim @is_rotation_reserved()
+
+  // **Harms.** These follow from the rules above as they stand today. They're kept because a claim
+  // that restates a rule shares its mistakes, and these would refuse a change that made it unsafe.
+  //
+  // A wait for a station ends only with its own report, or with the operator's OFF while no turn is
+  // pending. So no run of commands can excuse a station first, and release that turn afterwards.
+  claim every station: Station {
+    if before.waits_for(station)
+        and (has_turned(before, @carousel) or not @carousel.waits_for(station)) {
+      is_report(role, command, station, before.rotation)
+        or (role is :operator
+          and command == :switch(station, false)
+          and not before.is_turn_requested)
+    }
+  }
 
   // No shirt is lost or doubled: an operator who counts each OK knows what's on the carousel.
   claim if succeeds {
@@ -328,15 +310,19 @@ pub fn Shop.run(edit self, role: Role, command: Command) -> Outcome {
     }
   }
 
-  // **Refusals.** A command is refused only for its documented reason, and then changes nothing.
-  claim if refusal_for(before, role, command) is some(reason) { fails reason } else { succeeds }
-  claim if fails { self == old self }
+  // A misprint is never forgotten.
+  claim every place in 0..platen_count {
+    if before.platens[place]?.todo is some(:spoiled) and command is not :pull(_) {
+      same_platen(before, @carousel, place)?.todo is some(:spoiled)
+    }
+  }
 
-  // **Outcomes.** Only QUIT ends a connection.
-  claim if succeeds { (result is :has_quit) == (command is :quit) }
-
-  // **Restarts.** No command is run in a rotation that the next run could use, or turns to one.
-  claim @is_rotation_reserved()
+  // A station that repeats itself can't skip a shirt's step.
+  claim every station: Station {
+    if before.reported[station] == before.rotation and command is not :spoil(_) {
+      same_platen(before, @carousel, station) == before.platens[station]
+    }
+  }
 
   @assert_numbers_for(:command)
   match (role, command) {
