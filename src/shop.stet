@@ -1,7 +1,8 @@
 // The state that all connections share, and what each command does to it.
-import ./carousel { Carousel, Rotation, Label, Shirt, Station, dock, platen_count }
+import ./carousel { Carousel, Rotation, Station, platen_count }
 import ./protocol { Command, Role }
 import ./refusal { Refusal }
+import ./rules { has_turned, is_report, refusal_for }
 
 // A client that has joined may stay for ever, so this leaves room for a station to reconnect.
 const max_operators = 100
@@ -145,43 +146,6 @@ pub fn Shop.leave(edit self, role: Role, ticket: Ticket) {
   }
 }
 
-spec fn has_turned(before: Carousel, after: Carousel) -> Bool { after.rotation != before.rotation }
-
-// What is now on the platen that stood at this place. It follows the platen, and not a label.
-spec fn same_platen(before: Carousel, after: Carousel, place: Int) -> Shirt? {
-  after.platens[(place + Int(has_turned(before, after))).floor_mod(platen_count)]
-}
-
-spec fn is_report(role: Role, command: Command, station: Station, rotation: Rotation) -> Bool {
-  role == :station(station) and (command == :clear(rotation) or command == :spoil(rotation))
-}
-
-// Why README.md says that a command is refused, or none if it has to be accepted.
-spec fn refusal_for(carousel: Carousel, role: Role, command: Command) -> Refusal? {
-  match command {
-    :status => none
-    :clear(_) | :spoil(_) | :quit if role is :operator => :not_allowed
-    :load(_, _) | :unload(_) | :pull(_) | :turn(_) | :hold | :switch(_, _) if role is :station(_) =>
-      :not_allowed
-    :load(_, _) | :unload(_) | :pull(_) if carousel.is_turn_requested => :turn_requested
-    :switch(station, false) if carousel.is_turn_requested and carousel.waits_for(station) =>
-      :turn_requested
-    :quit if role is :station(station) and carousel.waits_for(station) => :unreported
-    :load(_, _) if carousel.platens[dock] is not none => :occupied
-    :unload(label) | :pull(label) if carousel.platens[dock]?.label != label => :not_at_dock
-    :unload(_) if carousel.platens[dock]?.todo is some(:spoiled) => :spoiled
-    :unload(_) if carousel.platens[dock]?.todo is some(:steps([_, ..])) => :unfinished
-    :clear(rotation) | :spoil(rotation) | :turn(rotation) if rotation < carousel.rotation => :stale
-    :clear(rotation) | :spoil(rotation) | :turn(rotation) if rotation > carousel.rotation => :early
-    else => none
-  }
-}
-
-// How many shirts on the carousel have this label.
-spec fn stock(carousel: Carousel, label: Label) -> Int {
-  carousel.platens.count(platen => platen?.label == label)
-}
-
 // What an accepted command means for the client that sent it.
 pub type Outcome = done | wants_status | has_quit
 
@@ -200,129 +164,29 @@ pub fn Shop.run(edit self, role: Role, command: Command) -> Outcome {
     }
   }
 
-  // **Reports.** One is recorded exactly when that station sends it for the current rotation.
-  claim every station: Station {
-    @carousel.reported[station]
-      == if is_report(role, command, station, before.rotation) {
-        before.rotation
-      } else {
-        before.reported[station]
-      }
-  }
+  // What each command does.
+  claim rules.records_reports(before, @carousel, role, command)
+  claim if succeeds { rules.switches_stations(before, @carousel, role, command) }
+  claim rules.turns_on_request(before, @carousel, role, command)
+  claim rules.moves_shirts(before, @carousel, role, command)
+  claim if succeeds { rules.works_the_dock(before, @carousel, command) }
+  claim rules.tracks_progress(before, @carousel, role, command)
 
-  // **Switching.** A station is switched only by the operator's accepted command for it, or by its
-  // own QUIT. It's listed from that QUIT until the operator switches it.
-  claim every station: Station {
-    if succeeds and role is :operator and command is :switch(named, is_on) and named == station {
-      @carousel.is_on[station] == is_on and not @carousel.has_quit[station]
-    } else if succeeds and role == :station(station) and command is :quit {
-      not @carousel.is_on[station] and @carousel.has_quit[station]
-    } else {
-      @carousel.is_on[station] == before.is_on[station]
-        and @carousel.has_quit[station] == before.has_quit[station]
-    }
-  }
+  // The harms that no command may do, whatever those rules come to say.
+  claim rules.excuses_no_station(before, @carousel, role, command)
+  claim if succeeds { rules.loses_no_shirt(before, @carousel, command) }
+  claim rules.forgets_no_misprint(before, @carousel, command)
+  claim rules.skips_no_step(before, @carousel, command)
 
-  // **Requests.** Each turn uses up the operator's request for that rotation, which otherwise
-  // stands until it's withdrawn. Only a request or a report sets a turn off, so the carousel never
-  // moves because a station was switched, or under the operator's hands at the dock.
-  spec is_asking = role is :operator and command == :turn(before.rotation)
-  spec is_withdrawing = role is :operator and command is :hold
-  spec is_wanted = is_asking or (before.is_turn_requested and not is_withdrawing)
-  claim if has_turned(before, @carousel) {
-    is_wanted and command is :turn(_) | :clear(_) | :spoil(_)
-  }
-
-  claim @carousel.is_turn_requested == (is_wanted and not has_turned(before, @carousel))
-
-  // **Shirts.** They move a step with each turn, and otherwise only come and go at the dock.
-  claim if has_turned(before, @carousel) { @carousel.rotation == before.rotation + 1 }
-  claim every station: Station {
-    same_platen(before, @carousel, station)?.label == before.platens[station]?.label
-  }
-
-  claim if same_platen(before, @carousel, dock) != before.platens[dock] {
-    role is :operator and command is :load(_, _) | :unload(_) | :pull(_)
-  }
-
-  // **Progress.** A shirt changes only by a report for this rotation from the station that it's at.
-  // A SPOIL spoils it, and a CLEAR does one step if that station's duty was `work`.
-  claim every station: Station {
-    if before.platens[station] is some(was)
-        and same_platen(before, @carousel, station) is some(now) {
-      if not is_report(role, command, station, before.rotation) {
-        now.todo == was.todo
-      } else if command is :spoil(_) {
-        now.todo is :spoiled
-      } else if before.duty(station) is :work and was.todo is :steps(steps) {
-        now.todo is :steps(left) and steps == [station] + left
-      } else {
-        now.todo == was.todo
-      }
-    }
-  }
-
-  // **The dock.** An accepted LOAD fills the empty platen there, and an accepted UNLOAD or PULL
-  // takes off the shirt that it names.
-  claim if succeeds and command is :load(label, route) {
-    before.platens[dock] is none
-      and @carousel.platens[dock] is some(shirt)
-      and shirt.label == label
-      and if route is some(steps) { shirt.todo == :steps(steps) } else { shirt.todo is :no_route }
-  }
-
-  claim if succeeds and command is :unload(label) | :pull(label) {
-    before.platens[dock]?.label == label and @carousel.platens[dock] is none
-  }
-
-  // **Refusals.** A command is refused only for its documented reason, and then changes nothing.
+  // A command is refused only for its documented reason, and then changes nothing.
   claim if refusal_for(before, role, command) is some(reason) { fails reason } else { succeeds }
   claim if fails { self == old self }
 
-  // **Outcomes.** Only QUIT ends a connection.
+  // Only QUIT ends a connection.
   claim if succeeds { (result is :has_quit) == (command is :quit) }
 
-  // **Restarts.** No command is run in a rotation that the next run could use, or turns to one.
+  // No command is run in a rotation that the next run could use, or turns to one.
   claim @is_rotation_reserved()
-
-  // **Harms.** These follow from the rules above as they stand today. They're kept because a claim
-  // that restates a rule shares its mistakes, and these would refuse a change that made it unsafe.
-  //
-  // A wait for a station ends only with its own report, or with the operator's OFF while no turn is
-  // pending. So no run of commands can excuse a station first, and release that turn afterwards.
-  claim every station: Station {
-    if before.waits_for(station)
-        and (has_turned(before, @carousel) or not @carousel.waits_for(station)) {
-      is_report(role, command, station, before.rotation)
-        or (role is :operator
-          and command == :switch(station, false)
-          and not before.is_turn_requested)
-    }
-  }
-
-  // No shirt is lost or doubled: an operator who counts each OK knows what's on the carousel.
-  claim if succeeds {
-    every label: Label {
-      stock(@carousel, label)
-        == stock(before, label)
-          + Int(command is :load(loaded, _) and loaded == label)
-          - Int(command == :unload(label) or command == :pull(label))
-    }
-  }
-
-  // A misprint is never forgotten.
-  claim every place in 0..platen_count {
-    if before.platens[place]?.todo is some(:spoiled) and command is not :pull(_) {
-      same_platen(before, @carousel, place)?.todo is some(:spoiled)
-    }
-  }
-
-  // A station that repeats itself can't skip a shirt's step.
-  claim every station: Station {
-    if before.reported[station] == before.rotation and command is not :spoil(_) {
-      same_platen(before, @carousel, station) == before.platens[station]
-    }
-  }
 
   @assert_numbers_for(:command)
   match (role, command) {
