@@ -187,7 +187,7 @@ pub fn Carousel.duty(self, station: Station) -> Duty {
   if shirt.is_due_at(station) { :work } else { :pass }
 }
 
-pub fn Carousel.is_held_by(self, station: Station) -> Bool {
+pub fn Carousel.is_waiting_for(self, station: Station) -> Bool {
   claim result == @waits_for(station)
 
   @duty(station) is :work | :pass
@@ -195,14 +195,14 @@ pub fn Carousel.is_held_by(self, station: Station) -> Bool {
 
 // A pending turn can't be released by switching off a station, which may still be in the way.
 pub fn Carousel.switch(edit self, station: Station, is_on: Bool) {
-  if not is_on and @is_turn_requested and @is_held_by(station) { fail Refusal.turn_requested }
+  if not is_on and @is_turn_requested and @is_waiting_for(station) { fail Refusal.turn_requested }
   @is_on[station] = is_on
   @has_quit[station] = false
 }
 
 // A station that hasn't reported may still be in the way, so it can't switch itself off.
 pub fn Carousel.quit(edit self, station: Station) {
-  if @is_held_by(station) { fail Refusal.unreported }
+  if @is_waiting_for(station) { fail Refusal.unreported }
   @is_on[station] = false
   @has_quit[station] = true
 }
@@ -252,7 +252,7 @@ pub fn Carousel.turn_if_ready(edit self) {
     }
   }
 
-  if not @is_turn_requested or stations.any(station => @is_held_by(station)) { return }
+  if not @is_turn_requested or stations.any(station => @is_waiting_for(station)) { return }
   for place in reverse 1..platen_count { @platens.swap(place - 1, place) }
 
   @rotation = @rotation.checked_add(1) else panic("no shop makes 2^63 turns")

@@ -52,25 +52,25 @@ claim never uses Carousel.turn_if_ready except [Shop.run]
 // The rest are for the newcomers that it's turning away, and for saving the record.
 const files_needed = 256
 
-data Options is cli.Cli {
+data Flags is cli.Cli {
   port: net.Port,   // where to listen, on this machine
   data: cli.File?,  // a folder that keeps the rotation numbers going across restarts
 }
 
 // The exit code is 2 for a bad option, and 1 for any other failure.
-fn main() { run_server(talk.options) }
+fn main() { run_server(talk.listener_options) }
 
-// The limits are a parameter so that a test can fill the server with a few connections.
-fn run_server(limits: listener.Options) {
-  options = cli.read<Options>("carousel")
+// These options are a parameter so that a test can fill the server with a few connections.
+fn run_server(listener_options: listener.Options) {
+  flags = cli.read<Flags>("carousel")
   check_file_limit()
-  kept = options.data.map(folder => record.open(folder.path()))
+  kept = flags.data.map(folder => record.open(folder.path()))
   with Shared = sharing.new(kept?.first_unreserved) {
     // Nobody signs in, so only this machine may connect.
     has_listened = listener.serve(
       "127.0.0.1",
-      options.port,
-      limits,
+      flags.port,
+      listener_options,
       port => Console.line("listening on 127.0.0.1:{port}"),
       connection => talk.handle_connection(edit connection),
       talk.send_goodbye,

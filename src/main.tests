@@ -47,11 +47,11 @@ test "a shutdown doesn't wait for an idle client" {
 
 // ## The listener's limits
 
-// Runs `scenario` on a server with these limits, once the operator and station 1 have joined.
-fn with_limits(limits: listener.Options, scenario: fn()) {
+// Runs `scenario` on a server with these options, once the operator and station 1 have joined.
+fn with_options(options: listener.Options, scenario: fn()) {
   with_program(
     () => {
-      run_server(limits)
+      run_server(options)
       0
     },
     () => {
@@ -62,7 +62,7 @@ fn with_limits(limits: listener.Options, scenario: fn()) {
 }
 
 fn with_one_free_slot(scenario: fn()) {
-  with_limits(listener.Options { ..talk.options, max_connections: 3 }, scenario)
+  with_options(listener.Options { ..talk.listener_options, max_connections: 3 }, scenario)
 }
 
 test "a full server turns a newcomer away, and keeps those who have joined" {
@@ -114,8 +114,8 @@ test "a station that has quit can join again at once, even if the server was ful
 
 test "a station that's stopped by its memory limit frees its number, and is still waited for" {
   sim.allow_panics(1)
-  limits = listener.Options { ..talk.options, limits: tasks.Limits { memory: 16 << 10 } }
-  with_limits(limits, () => {
+  options = listener.Options { ..talk.listener_options, limits: tasks.Limits { memory: 16 << 10 } }
+  with_options(options, () => {
     _ = send("op", "LOAD red\nTURN 1\nTURN 2\n")
 
     // The replies are held back to be sent together, and they don't fit.

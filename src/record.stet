@@ -14,7 +14,7 @@ const max_record_size = 64
 
 // The folder is this server's until its Record is dropped, or the process ends.
 pub type Record {
-  folder: io.Folder,  // It's held open, so a save can't land in another that has taken its name.
+  folder: io.Folder,  // It's kept open, so a save can't land in another that has taken its name.
   lock: io.Lock,
   path: Path,                               // what --data calls the folder
   real_path: Text,                          // where that led at the start
@@ -88,7 +88,7 @@ pub fn open(path: Path) -> Record {
 // folder, so it also has to lead to the same place as it did.
 fn Record.check_is_in_place(self) {
   is_same =
-    io.stat(@path) is some(named) and @folder.stat() is some(held) and named.is_same_file(held)
+    io.stat(@path) is some(named) and @folder.stat() is some(opened) and named.is_same_file(opened)
   if not is_same or io.real_path(@path) != @real_path { fail Unusable.replaced(@path.display()) }
 }
 

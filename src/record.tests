@@ -144,7 +144,7 @@ test "a client that joins is told nothing until the run's first number is saved"
   })
 }
 
-test "a later save doesn't hold up newcomers, who may have the files that it needs" {
+test "a later save doesn't delay newcomers, who may have the files that it needs" {
   with_data(() => {
     told = turn("op", join_fresh_run("op"), 98)
     set_disk_fault(:slow(5s))
@@ -338,16 +338,12 @@ test "the record may be a link to another file in the folder" {
 }
 
 test "a record that's a link out of the folder, or to nothing, is refused" {
-  scenarios.run(
-    main.main,
-    autostart: false,
-    files: [("data/other", ""), ("kept", encode(500))],
-    () => {
-      make_link("data/next-rotation", to: if each(true, false) { "../kept" } else { "missing" })
-      expect_refusal("data", "data/")
-      expect scenarios.read_file("kept") == encode(500)
-    },
-  )
+  scenarios.run(main.main, autostart: false, files: [("kept", encode(500))], () => {
+    scenarios.write_file("data/other", "")  // This makes the folder.
+    make_link("data/next-rotation", to: if each(true, false) { "../kept" } else { "missing" })
+    expect_refusal("data", "data/")
+    expect scenarios.read_file("kept") == encode(500)
+  })
 }
 
 // Folders that are in use have to open in later versions.

@@ -7,7 +7,7 @@ import ./rules { has_turned, is_report, refusal_for }
 // A client that has joined may stay for ever, so this leaves room for a station to reconnect.
 const max_operators = 100
 
-// Each connection that joins is given a new ticket, and holds its place by that.
+// Each connection that joins is given a new ticket, which identifies its place.
 pub type Ticket = Int where it >= 1
 
 pub type Shop {
@@ -28,7 +28,7 @@ pub type Shop {
   }
   // With join's claim, these say that no ticket is given out twice.
   claim every role: Role, ticket: Ticket {
-    if @holds(role, ticket) { ticket < @next_ticket }
+    if @has_place(role, ticket) { ticket < @next_ticket }
   }
   claim every method { @next_ticket >= old @next_ticket }
   // No client can give this run more numbers.
@@ -39,7 +39,7 @@ spec fn Shop.is_rotation_reserved(self) -> Bool {
 }
 
 // Whether the connection with this ticket has a place in this role.
-spec fn Shop.holds(self, role: Role, ticket: Ticket) -> Bool {
+spec fn Shop.has_place(self, role: Role, ticket: Ticket) -> Bool {
   match role {
     :operator => @operator_tickets.has(ticket)
     :station(station) => @station_tickets[station] == ticket
@@ -105,13 +105,13 @@ pub fn Shop.join(edit self, role: Role) -> Ticket {
     @connections(other) == (old self).connections(other) + Int(succeeds and other == role)
   }
 
-  // The newcomer holds its place by a new ticket, and everyone else keeps theirs.
+  // The newcomer has a place with a new ticket, and everyone else keeps theirs.
   claim if succeeds {
-    @holds(role, result) and old @next_ticket <= result < @next_ticket
+    @has_place(role, result) and old @next_ticket <= result < @next_ticket
   }
 
   claim every other: Role, ticket: Ticket {
-    if (old self).holds(other, ticket) { @holds(other, ticket) }
+    if (old self).has_place(other, ticket) { @has_place(other, ticket) }
   }
 
   // Nobody is let in, to be told the rotation, while another run could use that number.
@@ -131,13 +131,14 @@ pub fn Shop.join(edit self, role: Role) -> Ticket {
 
 pub fn Shop.leave(edit self, role: Role, ticket: Ticket) {
   // A client frees its own place, and nobody else's, even if it has left already.
-  claim every other: Role, held: Ticket {
-    @holds(other, held) == ((old self).holds(other, held) and (other, held) != (role, ticket))
+  claim every other: Role, other_ticket: Ticket {
+    @has_place(other, other_ticket)
+      == ((old self).has_place(other, other_ticket) and (other, other_ticket) != (role, ticket))
   }
 
   claim every other: Role {
     @connections(other)
-      == (old self).connections(other) - Int(other == role and (old self).holds(role, ticket))
+      == (old self).connections(other) - Int(other == role and (old self).has_place(role, ticket))
   }
 
   match role {

@@ -30,7 +30,7 @@ type Model {
   shirts: Map<Int, ModelShirt> = Map(),  // by platen
   off: Set<Int> = Set(),
   quit: Set<Int> = Set(),
-  cleared: Set<Int> = Set(),
+  reported: Set<Int> = Set(),
   connected: Map<Int, Ticket> = Map(),  // by station
   is_requested: Bool = false,
 }
@@ -55,7 +55,7 @@ fn Model.todo_at(self, place: Int) -> Text {
 fn Model.duty(self, station: Int) -> Text {
   if @off.has(station) { return "off" }
   shirt = @shirts.get(@platen_at(station)) else return "skip"
-  if @cleared.has(station) { return "clear" }
+  if @reported.has(station) { return "clear" }
   if shirt.is_spoiled { return "pass" }
   if shirt.route.is_empty() or shirt.route.get(shirt.steps_done) == station {
     "work"
@@ -165,7 +165,7 @@ fn take_step(edit shop: Shop, edit model: Model, step: Step) {
       expect send(edit shop, :station(station), "CLEAR {model.number(when)}") == model.answer(when)
       if when is :now {
         if model.duty(station) == "work" { model.shirts[model.platen_at(station)].steps_done += 1 }
-        model.cleared.add(station)
+        model.reported.add(station)
       }
     }
     :spoil(station, when) => {
@@ -173,7 +173,7 @@ fn take_step(edit shop: Shop, edit model: Model, step: Step) {
       if when is :now {
         platen = model.platen_at(station)
         if edit model.shirts.get(platen) is some(shirt) { shirt.is_spoiled = true }
-        model.cleared.add(station)
+        model.reported.add(station)
       }
     }
     :quit(station) => {
@@ -199,7 +199,7 @@ fn take_step(edit shop: Shop, edit model: Model, step: Step) {
 
   if model.is_requested and model.waiting() == "-" {
     model.turns += 1
-    model.cleared = Set()
+    model.reported = Set()
     model.is_requested = false
   }
 

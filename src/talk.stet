@@ -13,8 +13,10 @@ import ./views
 const max_line_size = 256
 const partial_line_timeout = 60s
 
-pub const options: listener.Options = listener.Options {
+pub const listener_options: listener.Options = listener.Options {
   shutdown_timeout: 4s,
+  // A connection opens no file besides its socket. With the default of 1, the listener would set
+  // one aside for each, and 256 files wouldn't be room for every operator and station.
   files_per_connection: 0,
   limits: tasks.Limits { cpu: :per_slice(10s), memory: 1 << 20 },
 }
@@ -59,7 +61,7 @@ fn join(line: [u8]) -> Member {
 }
 
 fn leave(role: Role, ticket: Ticket) {
-  claim before Shop.leave(_, freed, held) { freed == role and held == ticket }
+  claim before Shop.leave(_, its_role, its_ticket) { its_role == role and its_ticket == ticket }
   claim Shop.leave called
 
   change(shop => {

@@ -32,14 +32,14 @@ spec fn job_words(carousel: Carousel, station: Station) -> [u8] {
   duty_word(carousel, station) + " " + shirt_word(carousel.platens[station])
 }
 
-spec fn holder_word(shop: Shop, station: Station) -> [u8] {
+spec fn awaited_word(shop: Shop, station: Station) -> [u8] {
   signed_decimal(station) + if shop.is_connected(station) { "" } else { "(disconnected)" }
 }
 
 spec fn waiting_word(shop: Shop) -> [u8] {
   if every station: Station { not shop.carousel.waits_for(station) } { return "-" }
-  holders = stations.filter(station => shop.carousel.waits_for(station))
-  holders.map(station => holder_word(shop, station)).join(",")
+  awaited = stations.filter(station => shop.carousel.waits_for(station))
+  awaited.map(station => awaited_word(shop, station)).join(",")
 }
 
 spec fn quit_words(carousel: Carousel) -> [u8] {
@@ -69,14 +69,14 @@ spec fn station_line(shop: Shop, station: Station) -> [u8] {
 pub proof fn stations_are_listed_in_order() { claim stations == range_list(1, 6) }
 
 // No label can pass for an empty platen, or forge another word, field or line.
-pub proof fn label_is_unmistakable(shirt: Label) {
-  claim shirt != "" and shirt != "-"
-  claim every byte in shirt.bytes { ' ' < byte <= '~' and byte != '=' }
+pub proof fn label_is_unmistakable(label: Label) {
+  claim label != "" and label != "-"
+  claim every byte in label.bytes { ' ' < byte <= '~' and byte != '=' }
 }
 
 // ## The code
 
-fn label(platen: Shirt?) -> Text {
+fn label_on(platen: Shirt?) -> Text {
   if platen is some(shirt) { shirt.label } else { "-" }
 }
 
@@ -97,7 +97,7 @@ fn todo_field(platen: Shirt?) -> Text {
   }
 }
 
-fn holder(shop: Shop, station: Station) -> Text {
+fn awaited_name(shop: Shop, station: Station) -> Text {
   if shop.is_connected(station) { "{station}" } else { "{station}(disconnected)" }
 }
 
@@ -105,8 +105,12 @@ fn holder(shop: Shop, station: Station) -> Text {
 fn waiting_for(shop: Shop) -> Text {
   claim result == waiting_word(shop)
 
-  busy = stations.filter(station => shop.carousel.is_held_by(station))
-  if busy.is_empty() { "-" } else { busy.map(station => holder(shop, station)).join(",") }
+  awaited = stations.filter(station => shop.carousel.is_waiting_for(station))
+  if awaited.is_empty() {
+    "-"
+  } else {
+    awaited.map(station => awaited_name(shop, station)).join(",")
+  }
 }
 
 // The stations that have quit, as in " quit=2,4". It's left out if there are none.
@@ -120,7 +124,7 @@ fn quit_field(carousel: Carousel) -> Text {
 fn summary(shop: Shop) -> Text {
   carousel = shop.carousel
   turn = if carousel.is_turn_requested { "requested" } else { "held" }
-  at_dock = label(carousel.platens[dock])
+  at_dock = label_on(carousel.platens[dock])
   quit = quit_field(carousel)
   todo = todo_field(carousel.platens[dock])
   "{carousel.rotation} dock={at_dock} turn={turn} waiting={waiting_for(shop)}{quit}{todo}"
@@ -128,7 +132,7 @@ fn summary(shop: Shop) -> Text {
 
 // A station's duty, and what is in front of it.
 fn job(carousel: Carousel, station: Station) -> Text {
-  "{carousel.duty(station).name} {label(carousel.platens[station])}"
+  "{carousel.duty(station).name} {label_on(carousel.platens[station])}"
 }
 
 // The line that a client is sent when it joins, and again whenever it changes.

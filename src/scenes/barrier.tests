@@ -56,7 +56,7 @@ test "reports and requests that race, each sent twice, turn the carousel once" {
 
 // ## Disconnects
 
-test "a station that disconnects holds the carousel until it comes back and reports" {
+test "the carousel waits for a station that disconnects, until it comes back and reports" {
   with_two_shirts(() => {
     _ = send("1", "CLEAR 3\n")
     _ = send("2", "CLEAR 3")  // Without its newline, this could be the start of CLEAR 30.

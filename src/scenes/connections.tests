@@ -54,8 +54,8 @@ test "a disconnect that races with two reconnections leaves the number with at m
     winners = replies.count(reply => reply == "OK\nROTATION 3 work red\n")
     expect winners <= 1
     expect replies.count(reply => reply == "ERR taken\n") == 2 - winners
-    holder = if winners == 1 { "2" } else { "2(disconnected)" }
-    expect summary() == "3 dock=- turn=requested waiting=1,{holder}"
+    awaited = if winners == 1 { "2" } else { "2(disconnected)" }
+    expect summary() == "3 dock=- turn=requested waiting=1,{awaited}"
   })
 }
 

@@ -26,7 +26,7 @@ test "a station is told when it's switched, even in the middle of sending a line
   })
 }
 
-test "the operator is told who is holding the carousel up, without asking" {
+test "the operator is told who the carousel is waiting for, without asking" {
   with_two_shirts(() => {
     close("2")
     expect receive("op") == "ROTATION 3 dock=- turn=requested waiting=1,2(disconnected)\n"

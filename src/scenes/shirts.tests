@@ -10,7 +10,7 @@ with scenarios
 
 // ## The dock
 
-test "the dock holds one shirt, which is unloaded by name" {
+test "the dock takes one shirt, which is unloaded by name" {
   with_server(() => {
     expect send("op", "UNLOAD red\n") == "ERR not_at_dock\n"
     expect send("op", "LOAD red\nLOAD blue\n")
