@@ -49,8 +49,8 @@ fn lock_folder(folder: io.Folder, path: Path) -> io.Lock {
 }
 
 // The record may be a link to another file in the folder, and an open Folder follows no links. So
-// this gives the file's own name, which is its real path less the folder's. A file that's outside
-// the folder keeps its whole path, which the Folder then refuses.
+// this gives the file's own name, which is its real path less the folder's. A link that leads
+// out of the folder is refused.
 fn follow_record_link(path: Path, real_path: Str) -> Text {
   io.real_path("{path}/{record_name}").trim_prefix("{real_path}/")
 }
